@@ -1,0 +1,27 @@
+// Places and directions. A cave is a grid of square cells, with (0, 0) at the top left.
+
+pub data Point { x: Int, y: Int }
+
+pub table Direction | dx: Int | dy: Int {
+  up                | 0       | -1
+  down              | 0       | 1
+  left              | -1      | 0
+  right             | 1       | 0
+}
+
+pub fn Point.offset(self, dx: Int, dy: Int) -> Point { Point { x: @x + dx, y: @y + dy } }
+
+pub fn Point.step(self, direction: Direction) -> Point { @offset(direction.dx, direction.dy) }
+
+// Distances are compared as squares, which keeps them exact.
+pub fn Point.squared_distance(self, other: Point) -> Int {
+  (@x - other.x) * (@x - other.x) + (@y - other.y) * (@y - other.y)
+}
+
+pub fn Point.is_within(self, distance: Int, other: Point) -> Bool {
+  @squared_distance(other) <= distance * distance
+}
+
+expect Point { x: 1, y: 1 }.step(:up) == Point { x: 1, y: 0 }
+expect Point { x: 1, y: 1 }.is_within(5, Point { x: 4, y: -3 })
+expect not Point { x: 1, y: 1 }.is_within(5, Point { x: 6, y: 2 })
