@@ -1,0 +1,67 @@
+// The bat's calls, and the rings in which they spread.
+import ./cave { Cave, is_unobstructed }
+import ./geometry { Direction, Point }
+
+// A call shows what's within `reach` cells, and frightens the moths within `scare_reach`.
+pub table Call | reach: Int | scare_reach: Int {
+  click        | 12         | 4
+  cry          | 36         | 36
+}
+
+// A ring and a moth can each move a cell in one tick, so they could pass through each other if the
+// ring were any thinner.
+const thickness = 2
+
+pub type Ring { pub readonly call: Call, pub readonly origin: Point, pub readonly radius: Size = 0 }
+
+pub fn Ring.new(call: Call, origin: Point) -> Ring { Ring { call, origin } }
+
+// Grows each ring by a cell, and drops those that have gone as far as they carry.
+pub fn spread(edit rings: List<Ring>) {
+  rings.retain(ring => ring.radius < ring.call.reach)
+  for edit ring in rings { ring.radius += 1 }
+}
+
+// Whether the ring would be passing this cell now, if there were no rock in the cave.
+pub fn Ring.is_passing(self, at: Point) -> Bool {
+  at.is_within(@radius, @origin)
+    and (@radius < thickness or not at.is_within(@radius - thickness, @origin))
+}
+
+// Whether the ring is in the air of this cell now. Sound goes straight, and stops at rock.
+pub fn Ring.reaches(self, cave: Cave, at: Point) -> Bool {
+  claim result == has_arrived(self, cave, at)
+
+  @is_passing(at) and cave.has_clear_line(@origin, at)
+}
+
+pub spec fn has_arrived(ring: Ring, cave: Cave, at: Point) -> Bool {
+  ring.is_passing(at) and is_unobstructed(cave, ring.origin, at)
+}
+
+// Whether this cell is rock that the ring is hitting now. It's enough that sound gets to the air
+// beside it, since a line to the middle of a wall's cell would usually clip the next one.
+pub fn Ring.strikes(self, cave: Cave, at: Point) -> Bool {
+  claim result == (@is_passing(at) and is_exposed_rock(cave, @origin, at))
+
+  @is_passing(at)
+    and not cave.is_open(at)
+    and Direction.all.any(side => cave.has_clear_line(@origin, at.step(side)))
+}
+
+pub spec fn is_exposed_rock(cave: Cave, origin: Point, at: Point) -> Bool {
+  not cave.is_open(at)
+    and any side in Direction.all { is_unobstructed(cave, origin, at.step(side)) }
+}
+
+// The cells that the ring is passing, whether or not rock hides them.
+pub fn Ring.cells(self) -> List<Point> {
+  var cells = List<Point>()
+  for dy in -@radius..=@radius {
+    for dx in -@radius..=@radius {
+      if @is_passing(@origin.offset(dx, dy)) { cells.push(@origin.offset(dx, dy)) }
+    }
+  }
+
+  cells
+}
