@@ -19,7 +19,13 @@ pub fn Point.squared_distance(self, other: Point) -> Int {
 }
 
 pub fn Point.is_within(self, distance: Int, other: Point) -> Bool {
+  claim result == is_no_farther(distance, self, other)
+
   @squared_distance(other) <= distance * distance
+}
+
+pub spec fn is_no_farther(distance: Int, a: Point, b: Point) -> Bool {
+  (a.x - b.x) * (a.x - b.x) + (a.y - b.y) * (a.y - b.y) <= distance * distance
 }
 
 expect Point { x: 1, y: 1 }.step(:up) == Point { x: 1, y: 0 }

@@ -1,7 +1,7 @@
 // A moth rests until a ring frightens it, then flutters away and settles somewhere else.
 import random { Rng }
 import ./cave { Cave, has_air_around }
-import ./geometry { Direction, Point }
+import ./geometry { Direction, Point, is_no_farther }
 import ./sound { Call, Ring, has_arrived }
 
 const ticks_per_flutter = 2
@@ -36,7 +36,7 @@ pub fn Moth.listen(edit self, cave: Cave, rings: [Ring]) {
 }
 
 pub spec fn is_loud_at(ring: Ring, cave: Cave, at: Point) -> Bool {
-  has_arrived(ring, cave, at) and at.is_within(ring.call.scare_reach, ring.origin)
+  has_arrived(ring, cave, at) and is_no_farther(ring.call.scare_reach, at, ring.origin)
 }
 
 // Moves on by one tick. A moth only goes where a bat has room to follow it.

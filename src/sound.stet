@@ -1,6 +1,6 @@
 // The bat's calls, and the rings in which they spread.
 import ./cave { Cave, is_unobstructed }
-import ./geometry { Direction, Point }
+import ./geometry { Direction, Point, is_no_farther }
 
 // A call shows what's within `reach` cells, and frightens the moths within `scare_reach`.
 pub table Call | reach: Int | scare_reach: Int {
@@ -24,8 +24,16 @@ pub fn spread(edit rings: List<Ring>) {
 
 // Whether the ring would be passing this cell now, if there were no rock in the cave.
 pub fn Ring.is_passing(self, at: Point) -> Bool {
+  claim result == is_in_band(self, at)
+
   at.is_within(@radius, @origin)
     and (@radius < thickness or not at.is_within(@radius - thickness, @origin))
+}
+
+pub spec fn is_in_band(ring: Ring, at: Point) -> Bool {
+  inner = ring.radius - thickness
+  is_no_farther(ring.radius, at, ring.origin)
+    and not (inner >= 0 and is_no_farther(inner, at, ring.origin))
 }
 
 // Whether the ring is in the air of this cell now. Sound goes straight, and stops at rock.
@@ -36,13 +44,13 @@ pub fn Ring.reaches(self, cave: Cave, at: Point) -> Bool {
 }
 
 pub spec fn has_arrived(ring: Ring, cave: Cave, at: Point) -> Bool {
-  ring.is_passing(at) and is_unobstructed(cave, ring.origin, at)
+  is_in_band(ring, at) and is_unobstructed(cave, ring.origin, at)
 }
 
 // Whether this cell is rock that the ring is hitting now. It's enough that sound gets to the air
 // beside it, since a line to the middle of a wall's cell would usually clip the next one.
 pub fn Ring.strikes(self, cave: Cave, at: Point) -> Bool {
-  claim result == (@is_passing(at) and is_exposed_rock(cave, @origin, at))
+  claim result == (is_in_band(self, at) and is_exposed_rock(cave, @origin, at))
 
   @is_passing(at)
     and not cave.is_open(at)
@@ -56,10 +64,22 @@ pub spec fn is_exposed_rock(cave: Cave, origin: Point, at: Point) -> Bool {
 
 // The cells that the ring is passing, whether or not rock hides them.
 pub fn Ring.cells(self) -> List<Point> {
+  claim every at: Point {
+    if is_in_band(self, at) { result.has(at) }
+  }
+
   var cells = List<Point>()
-  for dy in -@radius..=@radius {
-    for dx in -@radius..=@radius {
-      if @is_passing(@origin.offset(dx, dy)) { cells.push(@origin.offset(dx, dy)) }
+  for y in @origin.y - @radius..@origin.y + @radius + 1 {
+    invariant every at: Point {
+      if is_in_band(self, at) and at.y < y { cells.has(at) }
+    }
+
+    for x in @origin.x - @radius..@origin.x + @radius + 1 {
+      invariant every at: Point {
+        if is_in_band(self, at) and (at.y < y or (at.y == y and at.x < x)) { cells.has(at) }
+      }
+
+      if @is_passing(Point { x, y }) { cells.push(Point { x, y }) }
     }
   }
 

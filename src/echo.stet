@@ -1,0 +1,89 @@
+// What the bat knows of the cave: the fading glimmers that its rings have left.
+import ./cave { Cave }
+import ./geometry { Point }
+import ./moth { Moth }
+import ./sound { Ring, has_arrived, is_exposed_rock, is_in_band }
+
+// An echo lasts for `lifetime` ticks.
+pub table Thing | lifetime: Int {
+  rock          | 105
+  moth          | 90
+  exit          | 150
+}
+
+pub data Echo { thing: Thing, age: Size = 0 }
+
+// The exit is a disc.
+pub fn is_in_exit(at: Point, exit: Point) -> Bool { at.is_within(2, exit) }
+
+// An echo belongs to a cell and not to a moth, so it stays behind when the moth flees.
+pub type Glimmers { pub readonly echoes: Map<Point, Echo> = Map() }
+
+pub fn Glimmers.new() -> Glimmers { Glimmers {} }
+
+// Notes what's in each cell that the ring is touching. Where that's empty air, any older echo goes.
+pub fn Glimmers.record(edit self, ring: Ring, cave: Cave, moths: [Moth], exit: Point) {
+  claim every at: Point {
+    if is_touching(ring, cave, at) {
+      is_true_now(@echoes.get(at), cave, moths, exit, at)
+    } else {
+      @echoes.get(at) == (old @echoes).get(at)
+    }
+  }
+
+  cells = ring.cells()
+  for done, at in cells {
+    invariant every cell: Point {
+      if cells[..done].has(cell) and is_touching(ring, cave, cell) {
+        is_true_now(@echoes.get(cell), cave, moths, exit, cell)
+      } else {
+        @echoes.get(cell) == (old @echoes).get(cell)
+      }
+    }
+
+    if ring.strikes(cave, at) {
+      @echoes[at] = Echo { thing: :rock }
+    } else if ring.reaches(cave, at) {
+      if moths.any(moth => moth.at == at) {
+        @echoes[at] = Echo { thing: :moth }
+      } else if is_in_exit(at, exit) {
+        @echoes[at] = Echo { thing: :exit }
+      } else {
+        _ = @echoes.swap_remove(at)
+      }
+    }
+  }
+}
+
+pub spec fn is_touching(ring: Ring, cave: Cave, at: Point) -> Bool {
+  has_arrived(ring, cave, at) or (is_in_band(ring, at) and is_exposed_rock(cave, ring.origin, at))
+}
+
+// Whether this is a new echo of what's really in the cell, or is none for a cell that's empty.
+pub spec fn is_true_now(echo: Echo?, cave: Cave, moths: [Moth], exit: Point, at: Point) -> Bool {
+  has_moth = any moth in moths { moth.at == at }
+  heard = echo else return cave.is_open(at) and not has_moth and not is_in_exit(at, exit)
+  heard.age == 0 and match heard.thing {
+    :rock => not cave.is_open(at)
+    :moth => has_moth
+    :exit => is_in_exit(at, exit) and not has_moth
+  }
+}
+
+// Ages every echo by a tick, and drops those that have faded away.
+pub fn Glimmers.fade(edit self) {
+  claim every at, echo in @echoes {
+    (old @echoes).get(at) is some(earlier)
+      and echo.thing == earlier.thing
+      and echo.age == earlier.age + 1
+      and echo.age < echo.thing.lifetime
+  }
+
+  @echoes.retain((_, echo) => echo.age + 1 < echo.thing.lifetime)
+  for _, edit echo in @echoes { echo.age += 1 }
+}
+
+// Drops the echo of a moth that was eaten here, so that the bat doesn't turn back for it.
+pub fn Glimmers.forget_moth(edit self, at: Point) {
+  if @echoes.get(at)?.thing == some(:moth) { _ = @echoes.swap_remove(at) }
+}

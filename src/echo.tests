@@ -1,0 +1,57 @@
+import ./sketch { room }
+import ./sound
+
+const caller = Point { x: 5, y: 10 }
+const exit = Point { x: 12, y: 15 }
+const perch = Point { x: 13, y: 10 }
+
+// Lets a click spread as far as it goes.
+fn Glimmers.click(edit self, cave: Cave, moths: [Moth]) {
+  var rings: List<Ring> = [Ring.new(:click, caller)]
+  while not rings.is_empty() {
+    @fade()
+    sound.spread(edit rings)
+    for ring in rings { @record(ring, cave, moths, exit) }
+  }
+}
+
+fn Glimmers.thing_at(self, at: Point) -> Thing? { @echoes.get(at)?.thing }
+
+test "a click shows the rock, the moth and the exit that are near, and nothing far" {
+  var glimmers = Glimmers.new()
+  glimmers.click(room(40, 21), [Moth.new(perch), Moth.new(Point { x: 30, y: 10 })])
+  expect glimmers.thing_at(Point { x: 0, y: 10 }) == some(:rock)
+  expect glimmers.thing_at(perch) == some(:moth)
+  expect glimmers.thing_at(exit) == some(:exit)
+  expect glimmers.echoes.all((at, _) => at.x <= 17)
+}
+
+test "a moth behind a pillar leaves no echo" {
+  var glimmers = Glimmers.new()
+  glimmers.click(room(40, 21, [Point { x: 9, y: 10 }]), [Moth.new(perch)])
+  expect glimmers.thing_at(perch) is none
+}
+
+test "a later ring wipes the echo of a moth that has left" {
+  var glimmers = Glimmers.new()
+  glimmers.click(room(40, 21), [Moth.new(perch)])
+  glimmers.click(room(40, 21), [Moth.new(perch.offset(0, -3))])
+  expect glimmers.thing_at(perch) is none and glimmers.thing_at(perch.offset(0, -3)) == some(:moth)
+}
+
+test "echoes last for a while, and then all is dark" {
+  var glimmers = Glimmers.new()
+  glimmers.click(room(40, 21), [Moth.new(perch)])
+  for _ in 0..60 { glimmers.fade() }
+  expect glimmers.thing_at(perch) == some(:moth)
+  for _ in 0..90 { glimmers.fade() }
+  expect glimmers.echoes.is_empty()
+}
+
+test "forgetting a moth leaves other echoes alone" {
+  var glimmers = Glimmers.new()
+  glimmers.click(room(40, 21), [Moth.new(perch)])
+  glimmers.forget_moth(perch)
+  glimmers.forget_moth(exit)
+  expect glimmers.thing_at(perch) is none and glimmers.thing_at(exit) == some(:exit)
+}
