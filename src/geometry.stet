@@ -9,6 +9,15 @@ pub table Direction | dx: Int | dy: Int {
   right             | 1       | 0
 }
 
+pub fn Direction.opposite(self) -> Direction {
+  match self {
+    :up => :down
+    :down => :up
+    :left => :right
+    :right => :left
+  }
+}
+
 pub fn Point.offset(self, dx: Int, dy: Int) -> Point { Point { x: @x + dx, y: @y + dy } }
 
 pub fn Point.step(self, direction: Direction) -> Point { @offset(direction.dx, direction.dy) }
@@ -31,3 +40,4 @@ pub spec fn is_no_farther(distance: Int, a: Point, b: Point) -> Bool {
 expect Point { x: 1, y: 1 }.step(:up) == Point { x: 1, y: 0 }
 expect Point { x: 1, y: 1 }.is_within(5, Point { x: 4, y: -3 })
 expect not Point { x: 1, y: 1 }.is_within(5, Point { x: 6, y: 2 })
+expect Direction.all.map(way => way.opposite()) == [:down, :up, :right, :left]

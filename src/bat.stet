@@ -1,0 +1,97 @@
+// How the bat flies, and what feeds and tires it.
+import ./cave { Cave }
+import ./geometry { Direction, Point }
+import ./sound { Call }
+
+pub const ticks_per_cell = 4
+
+// Energy is counted in ticks of flight.
+pub const full_energy = 1200
+pub const starting_energy = 750
+pub const moth_energy = 270
+const crash_energy = 120
+
+const daze_ticks = 12
+
+pub type Energy = Int where 0 <= it <= full_energy
+
+// A call uses `energy`, and the bat can't make the same one again for `breath` ticks.
+data Effort { energy: Size, breath: Size }
+
+table effort_of(call: Call) -> Effort {
+  :click => Effort { energy: 0, breath: 6 }
+  :cry   => Effort { energy: 30, breath: 18 }
+}
+
+pub type Bat {
+  pub readonly at: Point,
+  pub readonly energy: Energy,
+  // It hovers when this is none.
+  pub readonly heading: Direction? = none,
+  pub readonly ticks_dazed: Size = 0,
+  ticks_in_cell: Size = 0,
+  // Whether it has moved since it last hit rock. If not, a bump is harmless, or else a key that's
+  // held against a wall would starve it in a moment.
+  has_momentum: Bool = false,
+  ticks_until_click: Size = 0,
+  ticks_until_cry: Size = 0,
+}
+
+pub fn Bat.new(at: Point, energy: Energy) -> Bat { Bat { at, energy } }
+
+// Turns to fly this way, or stops if it was flying the opposite way.
+pub fn Bat.steer(edit self, way: Direction) {
+  @heading = if @heading == some(way.opposite()) { none } else { some(way) }
+}
+
+// Moves on by one tick.
+pub fn Bat.fly(edit self, cave: Cave) {
+  claim @at == old @at or cave.is_open(@at)
+  claim (@at.x - old @at.x).abs() + (@at.y - old @at.y).abs() <= 1
+
+  @tire(1)
+  count_down(edit @ticks_dazed)
+  count_down(edit @ticks_until_click)
+  count_down(edit @ticks_until_cry)
+
+  way = @heading else return
+  @ticks_in_cell = (@ticks_in_cell + 1) % ticks_per_cell
+  if @ticks_in_cell > 0 { return }
+
+  if cave.is_open(@at.step(way)) {
+    @at = @at.step(way)
+    @has_momentum = true
+  } else {
+    @crash()
+  }
+}
+
+fn count_down(edit ticks: Size) {
+  if ticks > 0 { ticks -= 1 }
+}
+
+fn Bat.crash(edit self) {
+  if @has_momentum { @tire(crash_energy) }
+  @ticks_dazed = daze_ticks
+  @heading = none
+  @has_momentum = false
+}
+
+fn Bat.tire(edit self, cost: Size) { @energy = max(@energy - cost, 0) }
+
+// Returns false if the bat is out of breath, or the call would take the last of its energy.
+pub fn Bat.try_call(edit self, call: Call) -> Bool {
+  effort = effort_of(call)
+  edit wait = if call is :cry { @ticks_until_cry } else { @ticks_until_click }
+  if wait > 0 or @energy <= effort.energy { return false }
+  wait = effort.breath
+  @tire(effort.energy)
+  true
+}
+
+// A moth is in reach if it's under the bat's wings, with no rock between them.
+pub fn Bat.can_catch(self, cave: Cave, moth: Point) -> Bool {
+  moth.squared_distance(@at) <= 5 and cave.has_clear_line(@at, moth)
+}
+
+pub fn Bat.eat(edit self) { @energy = min(@energy + moth_energy, full_energy) }
