@@ -19,6 +19,10 @@ pub fn Cave.dig(edit self, at: Point) {
   if 0 < at.x < @width - 1 and 0 < at.y < @height - 1 { @is_air[at.y * @width + at.x] = true }
 }
 
+pub fn Cave.fill(edit self, at: Point) {
+  if @is_open(at) { @is_air[at.y * @width + at.x] = false }
+}
+
 // Whether there's room to spread a pair of wings: the cell and all eight around it are air.
 pub fn Cave.is_roomy(self, at: Point) -> Bool {
   claim result == has_air_around(self, at)

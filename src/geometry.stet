@@ -37,6 +37,21 @@ pub spec fn is_no_farther(distance: Int, a: Point, b: Point) -> Bool {
   (a.x - b.x) * (a.x - b.x) + (a.y - b.y) * (a.y - b.y) <= distance * distance
 }
 
+// The cells of a rectangle, including both of these corners.
+pub fn cells_between(top_left: Point, bottom_right: Point) -> List<Point> {
+  var cells = List<Point>()
+  for y in top_left.y..=bottom_right.y {
+    for x in top_left.x..=bottom_right.x { cells.push(Point { x, y }) }
+  }
+
+  cells
+}
+
+pub fn Point.square(self, radius: Int) -> List<Point> {
+  cells_between(@offset(-radius, -radius), @offset(radius, radius))
+}
+
+expect Point { x: 1, y: 1 }.square(2).size == 25
 expect Point { x: 1, y: 1 }.step(:up) == Point { x: 1, y: 0 }
 expect Point { x: 1, y: 1 }.is_within(5, Point { x: 4, y: -3 })
 expect not Point { x: 1, y: 1 }.is_within(5, Point { x: 6, y: 2 })
