@@ -1,0 +1,112 @@
+// A cave that's ready to play: with a start, an exit, moths, and a route that shows it can be done.
+import random { Rng }
+import ./bat
+import ./cave { Cave }
+import ./digging { Depth }
+import ./geometry { Direction, Point }
+
+// The route has to work for a bat that dawdles, and uses twice the energy that it needs to.
+const energy_per_step = 2 * bat.ticks_per_cell
+
+// Moths are spaced along the way so that one pays for the flight to the next, detour and all.
+const longest_detour = 4
+const moth_spacing = bat.moth_energy / energy_per_step - 2 * longest_detour
+
+// Spare moths are scattered anywhere but right by the bat, and grow scarcer with depth.
+const cells_per_spare_moth = 200
+const start_clearance = 6
+
+// `route` lists each cell of one flight from the start to the exit. The player never sees it.
+pub data Plan { cave: Cave, start: Point, exit: Point, moths: List<Point>, route: List<Point> }
+
+pub type Level { pub readonly plan: Plan }
+  claim can_be_finished(@plan)
+
+// Makes a level of this size in cells, or of the smallest size if that's larger.
+pub fn Level.new(width: Size, height: Size, depth: Depth, edit rng: Rng) -> Level {
+  (cave, start) =
+    digging.dig(max(width, digging.min_width), max(height, digging.min_height), depth, edit rng)
+  came_from = explore(cave, start)
+  reachable = came_from.keys()
+  exit = reachable.last_where(at => at.square(1).all(near => cave.is_roomy(near)))
+    else panic("every chamber has room for an exit")
+
+  var moths = List<Point>(), route = List<Point>()
+  for distance, at in shortest_path(came_from, exit) {
+    route.push(at)
+    if distance > 0 and distance % moth_spacing == 0 {
+      moths.push(take_detour(edit route, cave, at, edit rng))
+    }
+  }
+
+  perches = reachable.filter(at => not at.is_within(start_clearance, start))
+  spare_moths = perches.size / cells_per_spare_moth / depth.isqrt()
+  for perch in rng.sample(perches, spare_moths) { moths.push_unique(perch) }
+
+  plan = Plan { cave, start, exit, moths, route }
+  if not can_be_finished(plan) { panic("a cave was dug that can't be finished") }
+  Level { plan }
+}
+
+// Maps each cell that a bat has room to fly to, nearest first, to the cell before it on the way.
+fn explore(cave: Cave, start: Point) -> Map<Point, Point?> {
+  var came_from = Map<Point, Point?>(), waiting = Deque<Point>()
+  came_from[start] = none
+  waiting.push_back(start)
+  while waiting.pop_front() is some(at) {
+    for way in Direction.all {
+      next = at.step(way)
+      if not came_from.has(next) and cave.is_roomy(next) {
+        came_from[next] = at
+        waiting.push_back(next)
+      }
+    }
+  }
+
+  came_from
+}
+
+fn shortest_path(came_from: Map<Point, Point?>, end: Point) -> List<Point> {
+  var backward: List<Point> = [end]
+  while came_from[backward[backward.size - 1]] is some(earlier) { backward.push(earlier) }
+  backward.reversed()
+}
+
+// Adds a short trip out from `from` and back to the route, and returns the cell where it turns.
+fn take_detour(edit route: List<Point>, cave: Cave, from: Point, edit rng: Rng) -> Point {
+  way = Direction.all[rng.below(Direction.all.size)]
+  var at = from
+  while at.is_within(longest_detour - 1, from) and cave.is_roomy(at.step(way)) {
+    at = at.step(way)
+    route.push(at)
+  }
+
+  turn = at
+  while at != from {
+    at = at.step(way.opposite())
+    route.push(at)
+  }
+
+  turn
+}
+
+// Whether the route leads from the start to the exit, a step at a time and never brushing rock, and
+// passes over enough moths to keep the bat alive. It takes nothing about the digging on trust.
+pub fn can_be_finished(plan: Plan) -> Bool {
+  if plan.route.first() != some(plan.start) or plan.route.last() != some(plan.exit) { return false }
+  if not plan.route.all(at => plan.cave.is_roomy(at)) { return false }
+  if not plan.moths.all(at => plan.cave.is_roomy(at)) { return false }
+
+  var uneaten = Set.of(plan.moths), energy = bat.starting_energy
+  for step in 1..plan.route.size {
+    at = plan.route[step]
+    energy -= energy_per_step
+    if energy <= 0 or at.squared_distance(plan.route[step - 1]) != 1 { return false }
+    if uneaten.has(at) {
+      _ = uneaten.swap_remove(at)
+      energy = min(energy + bat.moth_energy, bat.full_energy)
+    }
+  }
+
+  true
+}

@@ -1,0 +1,68 @@
+import ./sketch { room }
+
+type Extent = Int where 0 <= it <= 130
+
+fn plan_of(width: Size, height: Size, depth: Depth, seed: Int) -> Plan {
+  var rng = random.new(seed)
+  Level.new(width, height, depth, edit rng).plan
+}
+
+test "a level of any size has a far exit, and moths that can all be reached" (
+  width: Extent,
+  height: Extent,
+  depth: Depth,
+  seed: Int,
+) {
+  plan = plan_of(width, height, depth, seed)
+  expect (plan.cave.width, plan.cave.height) == (max(width, 48), max(height, 40))
+  expect plan.route.size > 25 and not plan.moths.is_empty()
+  reachable = explore(plan.cave, plan.start)
+  expect plan.moths.all(at => reachable.has(at))
+}
+
+test "every chamber is joined to the rest" (depth: Depth, seed: Int) {
+  plan = plan_of(96, 60, depth, seed)
+  plots = explore(plan.cave, plan.start).keys().map(at => (at.x / 24, at.y / 20))
+  expect Set.of(plots).size == 12
+}
+
+// A straight flight of this many steps, with moths at these distances along it.
+fn corridor(steps: Size, moths: [Int]) -> Plan {
+  route = List.filled_by(steps + 1, step => Point { x: 2 + step, y: 2 })
+  Plan {
+    cave: room(steps + 5, 5),
+    start: route[0],
+    exit: route[steps],
+    moths: moths.map(step => route[step]),
+    route,
+  }
+}
+
+test "the check wants enough moths, soon enough" {
+  expect can_be_finished(corridor(93, []))
+  expect not can_be_finished(corridor(94, []))
+  expect can_be_finished(corridor(127, [93]))
+  expect not can_be_finished(corridor(128, [93]))
+  expect not can_be_finished(corridor(100, [95]))
+}
+
+test "the check doesn't count a moth twice, or on a full stomach" {
+  expect not can_be_finished(corridor(160, [1, 2, 3, 4, 5]))
+  var plan = corridor(126, [10])
+  plan.route.insert(11, plan.route[10])
+  plan.route.insert(11, plan.route[9])
+  expect not can_be_finished(plan)
+}
+
+test "the check refuses a route that jumps, stops short or brushes rock" {
+  var plan = corridor(20, [])
+  match each(0..5) {
+    0 => _ = plan.route.remove(10)
+    1 => plan.route.truncate(20)
+    2 => _ = plan.route.remove(0)
+    3 => plan.route.clear()
+    else => plan.cave.fill(Point { x: 10, y: 1 })
+  }
+
+  expect not can_be_finished(plan)
+}
