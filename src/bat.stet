@@ -1,6 +1,6 @@
 // How the bat flies, and what feeds and tires it.
-import ./cave { Cave }
-import ./geometry { Direction, Point }
+import ./cave { Cave, is_unobstructed }
+import ./geometry { Direction, Point, is_no_farther }
 import ./sound { Call }
 
 pub const ticks_per_cell = 4
@@ -91,7 +91,13 @@ pub fn Bat.try_call(edit self, call: Call) -> Bool {
 
 // A moth is in reach if it's under the bat's wings, with no rock between them.
 pub fn Bat.can_catch(self, cave: Cave, moth: Point) -> Bool {
+  claim if result { is_under_wing(@at, cave, moth) }
+
   moth.squared_distance(@at) <= 5 and cave.has_clear_line(@at, moth)
+}
+
+pub spec fn is_under_wing(bat: Point, cave: Cave, moth: Point) -> Bool {
+  is_no_farther(3, bat, moth) and is_unobstructed(cave, bat, moth)
 }
 
 pub fn Bat.eat(edit self) { @energy = min(@energy + moth_energy, full_energy) }

@@ -27,6 +27,7 @@ pub fn Cave.fill(edit self, at: Point) {
 pub fn Cave.is_roomy(self, at: Point) -> Bool {
   claim result == has_air_around(self, at)
 
+  if not @is_open(at) { return false }
   for y in at.y - 1..at.y + 2 {
     for x in at.x - 1..at.x + 2 {
       if not @is_open(Point { x, y }) { return false }
@@ -37,7 +38,7 @@ pub fn Cave.is_roomy(self, at: Point) -> Bool {
 }
 
 pub spec fn has_air_around(cave: Cave, at: Point) -> Bool {
-  every y in at.y - 1..at.y + 2 {
+  cave.is_open(at) and every y in at.y - 1..at.y + 2 {
     every x in at.x - 1..at.x + 2 { cave.is_open(Point { x, y }) }
   }
 }

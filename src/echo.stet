@@ -85,5 +85,11 @@ pub fn Glimmers.fade(edit self) {
 
 // Drops the echo of a moth that was eaten here, so that the bat doesn't turn back for it.
 pub fn Glimmers.forget_moth(edit self, at: Point) {
+  claim is_part_of(self, old self)
+
   if @echoes.get(at)?.thing == some(:moth) { _ = @echoes.swap_remove(at) }
+}
+
+pub spec fn is_part_of(part: Glimmers, whole: Glimmers) -> Bool {
+  every at, heard in part.echoes { whole.echoes.get(at) == some(heard) }
 }

@@ -93,6 +93,10 @@ fn take_detour(edit route: List<Point>, cave: Cave, from: Point, edit rng: Rng) 
 // Whether the route leads from the start to the exit, a step at a time and never brushing rock, and
 // passes over enough moths to keep the bat alive. It takes nothing about the digging on trust.
 pub fn can_be_finished(plan: Plan) -> Bool {
+  claim if result {
+    plan.cave.is_open(plan.start) and every at in plan.moths { plan.cave.is_open(at) }
+  }
+
   if plan.route.first() != some(plan.start) or plan.route.last() != some(plan.exit) { return false }
   if not plan.route.all(at => plan.cave.is_roomy(at)) { return false }
   if not plan.moths.all(at => plan.cave.is_roomy(at)) { return false }

@@ -1,0 +1,171 @@
+// One bat's flight through one cave, a tick at a time.
+import random { Rng }
+import ./bat { Bat, Energy, is_under_wing }
+import ./cave { Cave }
+import ./echo { Echo, Glimmers, is_part_of, is_touching, is_true_now }
+import ./geometry { Direction, Point }
+import ./level { Level }
+import ./moth { Moth, is_loud_at }
+import ./sound { Call, Ring }
+
+// The bat roosts until the player's first move or call, and doesn't get hungry there.
+pub type Stage = roosting | flying | escaped | starved
+
+const crumb_ticks = 12
+
+// What's left, for a moment, where a moth was eaten.
+pub data Crumbs { at: Point, age: Size = 0 }
+
+pub type Game {
+  pub readonly cave: Cave,
+  pub readonly exit: Point,
+  pub readonly bat: Bat,
+  pub readonly moths: List<Moth>,
+  pub readonly rings: List<Ring> = [],
+  pub readonly glimmers: Glimmers = Glimmers.new(),
+  pub readonly crumbs: List<Crumbs> = [],
+  pub readonly stage: Stage = :roosting,
+  pub readonly moths_eaten: Size = 0,
+  pub readonly ticks: Size = 0,
+}
+  // Neither the bat nor any moth is ever inside the rock.
+  claim @cave.is_open(@bat.at)
+  claim every moth in @moths { @cave.is_open(moth.at) }
+
+// The bat keeps the energy that it arrives with, but never starts with less than a level's route
+// was planned for.
+pub fn Game.new(level: Level, energy: Energy) -> Game {
+  claim result.bat.energy >= bat.starting_energy
+
+  Game {
+    cave: level.plan.cave,
+    exit: level.plan.exit,
+    bat: Bat.new(level.plan.start, max(energy, bat.starting_energy)),
+    moths: level.plan.moths.map(at => Moth.new(at)),
+  }
+}
+
+fn Game.is_over(self) -> Bool { @stage is :escaped | :starved }
+
+pub fn Game.steer(edit self, way: Direction) {
+  if @is_over() { return }
+  @stage = :flying
+  @bat.steer(way)
+}
+
+pub fn Game.call(edit self, call: Call) {
+  if @is_over() { return }
+  @stage = :flying
+  if @bat.try_call(call) { @rings.push(Ring.new(call, @bat.at)) }
+}
+
+// Everything moves before the rings are heard, so that an echo shows where things are when the tick
+// ends.
+pub fn Game.tick(edit self, edit rng: Rng) {
+  // A resting moth that no ring frightens stays put, unless it's eaten.
+  claim every moth in old @moths {
+    if moth.mood is :resting and not @rings.any(ring => is_loud_at(ring, @cave, moth.at)) {
+      @moths.has(moth) or is_under_wing(@bat.at, @cave, moth.at)
+    }
+  }
+
+  // A cell that a ring is touching shows what's there. Any other echo is an old one, a tick older.
+  claim if old @stage is :flying {
+    every at: Point {
+      if @rings.any(ring => is_touching(ring, @cave, at)) {
+        is_true_now(@glimmers.echoes.get(at), @cave, @moths, @exit, at)
+      } else {
+        if @glimmers.echoes.get(at) is some(heard) { has_aged(old @glimmers, at, heard) }
+      }
+    }
+  }
+
+  @ticks += 1
+  if @stage is not :flying { return }
+
+  @bat.fly(@cave)
+  @glimmers.fade()
+  @crumbs.retain(crumbs => crumbs.age + 1 < crumb_ticks)
+  for edit crumbs in @crumbs { crumbs.age += 1 }
+
+  sound.spread(edit @rings)
+  move_moths(edit @moths, @cave, @rings, edit rng)
+  prove every moth in old @moths {
+    if moth.mood is :resting and not @rings.any(ring => is_loud_at(ring, @cave, moth.at)) {
+      @moths.has(moth)
+    }
+  }
+
+  @feed()
+  prove every at, heard in @glimmers.echoes { has_aged(old @glimmers, at, heard) }
+  record_echoes(edit @glimmers, @rings, @cave, @moths, @exit)
+
+  if echo.is_in_exit(@bat.at, @exit) {
+    @stage = :escaped
+  } else if @bat.energy == 0 {
+    @stage = :starved
+  }
+}
+
+fn move_moths(edit moths: [Moth], cave: Cave, rings: [Ring], edit rng: Rng) {
+  claim every i in 0..moths.size { has_moved_fairly((old moths)[i], moths[i], cave, rings) }
+
+  for next in 0..moths.size {
+    invariant every i in 0..next { has_moved_fairly((old moths)[i], moths[i], cave, rings) }
+    invariant every i in next..moths.size { moths[i] == (old moths)[i] }
+
+    moths[next].fly(cave, edit rng)
+    moths[next].listen(cave, rings)
+  }
+}
+
+spec fn has_moved_fairly(before: Moth, after: Moth, cave: Cave, rings: [Ring]) -> Bool {
+  is_undisturbed =
+    before.mood is :resting and not rings.any(ring => is_loud_at(ring, cave, before.at))
+  if is_undisturbed { after == before } else { after.at == before.at or cave.is_open(after.at) }
+}
+
+fn record_echoes(edit glimmers: Glimmers, rings: [Ring], cave: Cave, moths: [Moth], exit: Point) {
+  claim every at: Point {
+    if rings.any(ring => is_touching(ring, cave, at)) {
+      is_true_now(glimmers.echoes.get(at), cave, moths, exit, at)
+    } else {
+      glimmers.echoes.get(at) == (old glimmers).echoes.get(at)
+    }
+  }
+
+  for done, ring in rings {
+    invariant every at: Point {
+      if rings[..done].any(earlier => is_touching(earlier, cave, at)) {
+        is_true_now(glimmers.echoes.get(at), cave, moths, exit, at)
+      } else {
+        glimmers.echoes.get(at) == (old glimmers).echoes.get(at)
+      }
+    }
+
+    glimmers.record(ring, cave, moths, exit)
+  }
+}
+
+spec fn has_aged(before: Glimmers, at: Point, heard: Echo) -> Bool {
+  before.echoes.get(at) is some(earlier)
+    and heard.thing == earlier.thing
+    and heard.age == earlier.age + 1
+    and heard.age < heard.thing.lifetime
+}
+
+fn Game.feed(edit self) {
+  claim is_part_of(@glimmers, old @glimmers)
+  claim every moth in old @moths { @moths.has(moth) or is_under_wing(@bat.at, @cave, moth.at) }
+
+  for moth in @moths.filter(moth => @bat.can_catch(@cave, moth.at)) {
+    invariant is_part_of(@glimmers, old @glimmers)
+
+    @bat.eat()
+    @moths_eaten += 1
+    @glimmers.forget_moth(moth.at)
+    @crumbs.push(Crumbs { at: moth.at })
+  }
+
+  @moths.retain(moth => not @bat.can_catch(@cave, moth.at))
+}

@@ -1,0 +1,144 @@
+import ./digging { Depth }
+import ./sketch { room }
+
+const home = Point { x: 10, y: 10 }
+
+// A game in a bare room, whose exit is at the far end.
+fn game_with(moths: [Point], rocks: [Point] = [], energy: Energy = 600) -> Game {
+  Game {
+    cave: room(60, 21, rocks),
+    exit: Point { x: 55, y: 10 },
+    bat: Bat.new(home, energy),
+    moths: moths.map(at => Moth.new(at)),
+  }
+}
+
+fn Game.run(edit self, ticks: Int) {
+  var rng = random.new(1)
+  for _ in 0..ticks { @tick(edit rng) }
+}
+
+test "a roosting bat doesn't get hungry" {
+  var game = game_with([])
+  game.run(2000)
+  expect game.stage is :roosting and game.bat.energy == 600
+}
+
+test "a bat that doesn't eat starves, and then does nothing more" {
+  var game = game_with([])
+  game.call(:click)
+  game.run(599)
+  expect game.stage is :flying
+  game.run(1)
+  game.steer(:right)
+  game.call(:click)
+  game.run(20)
+  expect game.stage is :starved and game.bat.at == home and game.rings.is_empty()
+}
+
+test "a click shows a moth, and the bat can then sneak up and eat it" {
+  perch = home.offset(9, 0)
+  var game = game_with([perch])
+  game.call(:click)
+  game.run(12)
+  expect game.glimmers.echoes.get(perch)?.thing == some(:moth)
+  game.steer(:right)
+  game.run(28)
+  expect game.moths.is_empty() and game.moths_eaten == 1 and game.bat.energy == 600 - 40 + 270
+  expect not game.glimmers.echoes.has(perch)
+}
+
+test "a cry scatters the moths in the open, whose echoes stay behind, but not a sheltered one" {
+  (exposed, sheltered) = (home.offset(8, 5), home.offset(12, 0))
+  var game = game_with([exposed, sheltered], [home.offset(6, 0)])
+  game.call(:cry)
+  game.run(60)
+  expect game.moths[0].at != exposed and game.moths[1] == Moth.new(sheltered)
+  expect game.glimmers.echoes.filter_map((at, heard) => if heard.thing is :moth {
+    some(at)
+  } else {
+    none
+  }) == [exposed]
+}
+
+test "reaching the exit with the last of its energy is an escape" {
+  var game = game_with([], energy: 43 * 4)
+  game.steer(:right)
+  game.run(43 * 4)
+  expect game.stage is :escaped and game.bat.energy == 0
+}
+
+test "a starving bat that flies a level's route at half speed gets out" (depth: Depth, seed: Int) {
+  var rng = random.new(seed)
+  level = Level.new(120, 60, depth, edit rng)
+  var game = Game.new(level, 1)
+  for next in level.plan.route[1..] {
+    if game.stage is :escaped { break }
+    way = Direction.all.first_where(way => game.bat.at.step(way) == next)
+      else panic("it's off the route")
+    game.steer(way)
+    game.run(4)
+    game.steer(way.opposite())
+    game.run(4)
+    expect game.bat.at == next and game.bat.ticks_dazed == 0
+  }
+
+  expect game.stage is :escaped
+}
+
+// Whether sound can get from one cell to another, judged by a walk in small steps.
+fn is_in_earshot(cave: Cave, from: Point, to: Point) -> Bool {
+  for step in 0..=200 {
+    x = (from.x * 200 + (to.x - from.x) * step + 100) / 200
+    y = (from.y * 200 + (to.y - from.y) * step + 100) / 200
+    if not cave.is_open(Point { x, y }) { return false }
+  }
+
+  true
+}
+
+fn is_heard(game: Game, at: Point) -> Bool {
+  game.rings.any(ring => {
+    gap = F64(ring.radius) - F64(at.squared_distance(ring.origin)).sqrt()
+    0.0 <= gap <= 2.0
+      and if game.cave.is_open(at) {
+        is_in_earshot(game.cave, ring.origin, at)
+      } else {
+        Direction.all.any(side => is_in_earshot(game.cave, ring.origin, at.step(side)))
+      }
+  })
+}
+
+fn expect_fair_tick(before: Game, after: Game) {
+  expect after.moths.size + after.moths_eaten == before.moths.size + before.moths_eaten
+  for moth in before.moths {
+    if moth.mood is :resting and not after.moths.has(moth) {
+      is_startled = is_heard(after, moth.at) and after.moths.any(other => other.at == moth.at)
+      expect is_startled or moth.at.is_within(3, after.bat.at)
+    }
+  }
+
+  for at, heard in after.glimmers.echoes {
+    if heard.age > 0 {
+      expect before.glimmers.echoes.get(at) == some(echo.Echo { ..heard, age: heard.age - 1 })
+    } else {
+      expect is_heard(after, at)
+      expect (heard.thing is :rock) == not after.cave.is_open(at)
+      expect (heard.thing is :moth) == after.moths.any(moth => moth.at == at)
+    }
+  }
+}
+
+test "however the bat flies, echoes are true and moths wait to be frightened" (seed: Int) {
+  var rng = random.new(seed)
+  var game = Game.new(Level.new(48, 40, 1 + rng.below(9), edit rng), 1200)
+  game.call(:cry)
+  for _ in 0..150 {
+    if rng.chance(0.1) { game.steer(Direction.all[rng.below(4)]) }
+    if rng.chance(0.1) { game.call(Call.all[rng.below(2)]) }
+    before = copy game
+    game.tick(edit rng)
+    if game.stage is not :flying { break }
+    expect_fair_tick(before, game)
+  }
+}
