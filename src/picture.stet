@@ -1,0 +1,165 @@
+// Draws a game. Each character shows two cells of the cave, one above the other, which makes cells
+// square and rings round.
+import extra/tui { Frame, Style }
+import ./echo { Echo }
+import ./game { Game }
+import ./geometry { Direction, Point }
+
+// A terminal with few colors can't tell a faint ring from rock by shade, so there it gets dots.
+pub type Shading = smooth | coarse
+
+pub data Light { red: u8, green: u8, blue: u8 }
+
+pub const black = Light { red: 0, green: 0, blue: 0 }
+pub const moth_light = Light { red: 255, green: 215, blue: 90 }
+pub const exit_light = Light { red: 90, green: 255, blue: 140 }
+pub const bat_light = Light { red: 255, green: 190, blue: 235 }
+pub const hurt_light = Light { red: 255, green: 70, blue: 60 }
+const wing_light = Light { red: 200, green: 110, blue: 220 }
+const flash_light = Light { red: 235, green: 250, blue: 255 }
+const rock_light = Light { red: 95, green: 160, blue: 215 }
+const cry_light = Light { red: 45, green: 75, blue: 135 }
+const click_light = Light { red: 25, green: 80, blue: 85 }
+
+pub const moth_mark = "ж"
+
+// The light that's `percent` of the way from this one to `other`.
+fn Light.toward(self, other: Light, percent: Int) -> Light {
+  Light {
+    red: u8(@red + (Int(other.red) - @red) * percent / 100),
+    green: u8(@green + (Int(other.green) - @green) * percent / 100),
+    blue: u8(@blue + (Int(other.blue) - @blue) * percent / 100),
+  }
+}
+
+pub fn Light.dimmed(self, percent: Int) -> Light { black.toward(self, percent) }
+
+// The background is set too, so that the cave is black on a light terminal.
+pub fn Light.style(self, background: Light = black) -> Style {
+  Style {
+    color: :rgb(@red, @green, @blue),
+    background: :rgb(background.red, background.green, background.blue),
+  }
+}
+
+// What one character shows. A mark takes the place of both its cells.
+type Tile { upper: Light = black, lower: Light = black, mark: (Text, Light)? = none }
+
+// Only the characters that are lit, by column and row. `corner` is the cave's cell at the top left.
+type Picture { corner: Point, tiles: Map<(Int, Int), Tile> = Map() }
+
+fn Picture.place_of(self, at: Point) -> (Int, Int) {
+  (at.x - @corner.x, (at.y - @corner.y).floor_div(2))
+}
+
+fn Picture.paint(edit self, at: Point, light: Light) {
+  edit tile = @tiles.get_or_insert(@place_of(at), Tile {})
+  if (at.y - @corner.y).floor_mod(2) == 0 { tile.upper = light } else { tile.lower = light }
+  tile.mark = none
+}
+
+fn Picture.mark(edit self, at: Point, mark: Str, light: Light) {
+  @tiles[@place_of(at)] = Tile { mark: (mark, light) }
+}
+
+pub fn draw(edit frame: Frame, game: Game, shading: Shading) {
+  var picture = Picture {
+    corner: Point {
+      x: first_shown(game.cave.width, frame.columns, game.bat.at.x),
+      y: first_shown(game.cave.height, 2 * frame.rows, game.bat.at.y),
+    },
+  }
+
+  picture.add_rings(game, shading)
+  picture.add_echoes(game)
+  picture.add_crumbs(game)
+  picture.add_bat(game)
+
+  blank = " ".repeat(frame.columns)
+  for row in 0..frame.rows { frame.put(0, row, blank, black.style()) }
+  for (column, row), tile in picture.tiles { tile.put(edit frame, column, row, shading) }
+}
+
+// Along one axis, centers a cave that fits the screen, and scrolls one that doesn't with the bat.
+fn first_shown(cave_size: Size, screen_size: Size, bat: Int) -> Int {
+  hidden = cave_size - screen_size
+  if hidden <= 0 { hidden / 2 } else { (bat - screen_size / 2).clamp(0, hidden) }
+}
+
+fn Tile.put(self, edit frame: Frame, column: Int, row: Int, shading: Shading) {
+  if @mark is some((mark, light)) {
+    frame.put(column, row, mark, Style { ..light.style(), bold: true })
+  } else if @upper == black {
+    frame.put(column, row, "▄", @lower.style())
+  } else if @lower == black or shading is :smooth {
+    frame.put(column, row, "▀", @upper.style(@lower))
+  } else {
+    frame.put(column, row, "█", @upper.style())
+  }
+}
+
+fn Picture.add_rings(edit self, game: Game, shading: Shading) {
+  for ring in game.rings {
+    light = (if ring.call is :cry { cry_light } else { click_light }).dimmed(
+      100 - 45 * ring.radius / ring.call.reach
+    )
+    for at in ring.cells() {
+      if not ring.reaches(game.cave, at) { continue }
+      is_trailing = at.is_within(ring.radius - 1, ring.origin)
+      match shading {
+        :smooth => @paint(at, if is_trailing { light.dimmed(45) } else { light })
+        :coarse => if not is_trailing { @mark(at, "·", rock_light) }
+      }
+    }
+  }
+}
+
+fn Picture.add_echoes(edit self, game: Game) {
+  for at, heard in game.glimmers.echoes {
+    if heard.thing is :rock { @paint(at, glimmer(rock_light.dimmed(grain(at)), heard)) }
+    if heard.thing is :exit { @mark(at, "▒", glimmer(exit_light, heard)) }
+  }
+
+  // Moths go last, so that the cell which shares their character doesn't paint over them.
+  for at, heard in game.glimmers.echoes {
+    if heard.thing is :moth { @mark(at, moth_mark, glimmer(moth_light, heard)) }
+  }
+}
+
+// An echo flashes white, settles to its own color, and then fades to black.
+fn glimmer(light: Light, heard: Echo) -> Light {
+  flash_ticks = 8
+  if heard.age < flash_ticks {
+    return flash_light.toward(light, 100 * heard.age / flash_ticks)
+  }
+
+  light.dimmed(100 - 92 * (heard.age - flash_ticks) / (heard.thing.lifetime - flash_ticks))
+}
+
+// A brightness that's fixed for each cell, and makes the rock look rough.
+fn grain(at: Point) -> Int {
+  68 + (at.x * at.x * 7 + at.y * at.y * 13 + at.x * at.y * 5) % 33
+}
+
+fn Picture.add_crumbs(edit self, game: Game) {
+  for crumbs in game.crumbs {
+    spread = 1 + crumbs.age / 4
+    for way in Direction.all {
+      at = crumbs.at.offset(spread * (way.dx + way.dy), spread * (way.dy - way.dx))
+      if not game.glimmers.echoes.has(at) { @paint(at, moth_light.dimmed(100 - 25 * spread)) }
+    }
+  }
+}
+
+fn Picture.add_bat(edit self, game: Game) {
+  is_hurt = game.bat.ticks_dazed > 0
+  lift = if game.stage is :flying { [-1, 0, 1, 0][game.ticks / 3 % 4] } else { -1 }
+  for side in [-1, 1] {
+    wing = game.bat.at.offset(side, lift)
+    if not game.glimmers.echoes.has(wing) {
+      @paint(wing, if is_hurt { hurt_light } else { wing_light })
+    }
+  }
+
+  @paint(game.bat.at, if is_hurt { hurt_light } else { bat_light })
+}
