@@ -11,6 +11,7 @@ import ./sound { Call, Ring }
 // The bat roosts until the player's first move or call, and doesn't get hungry there.
 pub type Stage = roosting | flying | escaped | starved
 
+pub const ticks_per_second = 30
 const crumb_ticks = 12
 
 // What's left, for a moment, where a moth was eaten.

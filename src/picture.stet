@@ -75,9 +75,13 @@ pub fn draw(edit frame: Frame, game: Game, shading: Shading) {
   picture.add_crumbs(game)
   picture.add_bat(game)
 
+  blacken(edit frame)
+  for (column, row), tile in picture.tiles { tile.put(edit frame, column, row, shading) }
+}
+
+pub fn blacken(edit frame: Frame) {
   blank = " ".repeat(frame.columns)
   for row in 0..frame.rows { frame.put(0, row, blank, black.style()) }
-  for (column, row), tile in picture.tiles { tile.put(edit frame, column, row, shading) }
 }
 
 // Along one axis, centers a cave that fits the screen, and scrolls one that doesn't with the bat.
