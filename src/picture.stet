@@ -18,8 +18,8 @@ pub const hurt_light = Light { red: 255, green: 70, blue: 60 }
 const wing_light = Light { red: 200, green: 110, blue: 220 }
 const flash_light = Light { red: 235, green: 250, blue: 255 }
 const rock_light = Light { red: 95, green: 160, blue: 215 }
-const cry_light = Light { red: 45, green: 75, blue: 135 }
-const click_light = Light { red: 25, green: 80, blue: 85 }
+const cry_light = Light { red: 50, green: 80, blue: 200 }
+const click_light = Light { red: 10, green: 125, blue: 135 }
 
 pub const moth_mark = "ж"
 
@@ -92,7 +92,10 @@ fn first_shown(cave_size: Size, screen_size: Size, bat: Int) -> Int {
 
 fn Tile.put(self, edit frame: Frame, column: Int, row: Int, shading: Shading) {
   if @mark is some((mark, light)) {
-    frame.put(column, row, mark, Style { ..light.style(), bold: true })
+    frame.put(column, row, mark, Style {
+      ..light.style(if shading is :smooth { light.dimmed(22) } else { black }),
+      bold: true,
+    })
   } else if @upper == black {
     frame.put(column, row, "▄", @lower.style())
   } else if @lower == black or shading is :smooth {
@@ -109,10 +112,13 @@ fn Picture.add_rings(edit self, game: Game, shading: Shading) {
     )
     for at in ring.cells() {
       if not ring.reaches(game.cave, at) { continue }
-      is_trailing = at.is_within(ring.radius - 1, ring.origin)
+
+      // The ring is brightest just behind its front, which smooths its outline.
+      behind = F64(ring.radius) - F64(at.squared_distance(ring.origin)).sqrt()
+      strength = (100.0 - 70.0 * (behind - 0.8).abs()).to_int_clamped(0, 100)
       match shading {
-        :smooth => @paint(at, if is_trailing { light.dimmed(45) } else { light })
-        :coarse => if not is_trailing { @mark(at, "·", rock_light) }
+        :smooth => @paint(at, light.dimmed(strength))
+        :coarse => if strength > 60 { @mark(at, "·", rock_light) }
       }
     }
   }
@@ -130,14 +136,15 @@ fn Picture.add_echoes(edit self, game: Game) {
   }
 }
 
-// An echo flashes white, settles to its own color, and then fades to black.
+// An echo flashes white, settles to its own color, and then fades to black ever faster.
 fn glimmer(light: Light, heard: Echo) -> Light {
   flash_ticks = 8
   if heard.age < flash_ticks {
     return flash_light.toward(light, 100 * heard.age / flash_ticks)
   }
 
-  light.dimmed(100 - 92 * (heard.age - flash_ticks) / (heard.thing.lifetime - flash_ticks))
+  spent = 100 * (heard.age - flash_ticks) / (heard.thing.lifetime - flash_ticks)
+  light.dimmed(100 - 92 * spent * spent / 10_000)
 }
 
 // A brightness that's fixed for each cell, and makes the rock look rough.

@@ -5,8 +5,8 @@ import ./bat { Energy }
 import ./game { ticks_per_second }
 import ./picture { Light, bat_light, exit_light, hurt_light, moth_light }
 
-const text_light = Light { red: 175, green: 190, blue: 205 }
-const hint_light = Light { red: 105, green: 120, blue: 135 }
+const text_light = Light { red: 200, green: 200, blue: 200 }
+const hint_light = Light { red: 130, green: 130, blue: 130 }
 
 const gauge_width = 12
 const hungry_energy = 8 * ticks_per_second
