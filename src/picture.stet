@@ -15,13 +15,14 @@ pub const moth_light = Light { red: 255, green: 215, blue: 90 }
 pub const exit_light = Light { red: 90, green: 255, blue: 140 }
 pub const bat_light = Light { red: 255, green: 190, blue: 235 }
 pub const hurt_light = Light { red: 255, green: 70, blue: 60 }
-const wing_light = Light { red: 200, green: 110, blue: 220 }
+pub const wing_light = Light { red: 200, green: 110, blue: 220 }
 const flash_light = Light { red: 235, green: 250, blue: 255 }
 const rock_light = Light { red: 95, green: 160, blue: 215 }
 const cry_light = Light { red: 50, green: 80, blue: 200 }
 const click_light = Light { red: 10, green: 125, blue: 135 }
 
 pub const moth_mark = "ж"
+pub const exit_mark = "▒"
 
 // The light that's `percent` of the way from this one to `other`.
 fn Light.toward(self, other: Light, percent: Int) -> Light {
@@ -127,7 +128,7 @@ fn Picture.add_rings(edit self, game: Game, shading: Shading) {
 fn Picture.add_echoes(edit self, game: Game) {
   for at, heard in game.glimmers.echoes {
     if heard.thing is :rock { @paint(at, glimmer(rock_light.dimmed(grain(at)), heard)) }
-    if heard.thing is :exit { @mark(at, "▒", glimmer(exit_light, heard)) }
+    if heard.thing is :exit { @mark(at, exit_mark, glimmer(exit_light, heard)) }
   }
 
   // Moths go last, so that the cell which shares their character doesn't paint over them.

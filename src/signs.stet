@@ -3,7 +3,8 @@ import extra/tui { Frame }
 import ./app { App }
 import ./bat { Energy }
 import ./game { ticks_per_second }
-import ./picture { Light, bat_light, exit_light, hurt_light, moth_light }
+import ./geometry { Point }
+import ./picture { Light, bat_light, exit_light, hurt_light, moth_light, wing_light }
 
 const text_light = Light { red: 200, green: 200, blue: 200 }
 const hint_light = Light { red: 130, green: 130, blue: 130 }
@@ -21,36 +22,93 @@ pub fn draw_status(edit frame: Frame, app: App) {
   frame.append("━".repeat(filled), energy_light.style())
   frame.append("─".repeat(gauge_width - filled), hint_light.dimmed(60).style())
   frame.append("  cave {app.depth}  {picture.moth_mark} {app.moths_eaten()}", text_light.style())
+  frame.append("  draft {arrow(current.bat.at, current.exit)}", exit_light.style())
   frame.append("  Space cry  C click  P pause", hint_light.style())
 }
+
+// The nearest of eight arrows to the straight line between two cells.
+fn arrow(from: Point, to: Point) -> Str {
+  (dx, dy) = (to.x - from.x, to.y - from.y)
+
+  // A slope of 5 in 12 is about halfway between level and diagonal.
+  column = if 12 * dx.abs() < 5 * dy.abs() { 1 } else { 1 + dx.sign() }
+  row = if 12 * dy.abs() < 5 * dx.abs() { 1 } else { 1 + dy.sign() }
+  [["↖", "↑", "↗"], ["←", "·", "→"], ["↙", "↓", "↘"]][row][column]
+}
+
+expect arrow(Point { x: 5, y: 5 }, Point { x: 25, y: 1 }) == "→"
+expect arrow(Point { x: 5, y: 5 }, Point { x: 1, y: 10 }) == "↙"
+expect arrow(Point { x: 5, y: 5 }, Point { x: 6, y: 0 }) == "↑"
 
 fn seconds(energy: Energy) -> Text { "{energy.ceil_div(ticks_per_second)}s" }
 
 pub fn draw_notice(edit frame: Frame, app: App) {
-  current = app.game else {
-    picture.blacken(edit frame)
-    return put_centered(edit frame, frame.rows / 2, "Press Enter to fly", bat_light)
-  }
+  current = app.game else return draw_title(edit frame)
 
+  // A notice keeps to the edge that's farther from the bat.
+  row = if current.bat.at.y < current.cave.height / 2 { frame.rows - 1 } else { 0 }
   if app.is_paused {
-    put_centered(edit frame, 0, "Paused. Press P to fly on, or Q to quit.", text_light)
+    put_centered(edit frame, row, "Paused. Press P to fly on, or Q to quit.", text_light)
   }
 
   match current.stage {
-    :roosting | :flying => {}
+    :roosting => put_centered(
+      edit frame,
+      row,
+      "Cave {app.depth}. Press Space to cry out, and an arrow to fly.",
+      text_light,
+    )
+    :flying => {}
     :escaped => put_centered(
       edit frame,
-      0,
+      row,
       "You found the way on! Press Enter for cave {app.depth + 1}.",
       exit_light,
     )
     :starved => put_centered(
       edit frame,
-      0,
+      row,
       "Too hungry to fly. Press Enter to start over, or Q to quit.",
       hurt_light,
     )
   }
+}
+
+const emblem = [
+  "   ▄▄█▀    ▄ ▄    ▀█▄▄   ",
+  " ▄█████▄▄▄ ███ ▄▄▄█████▄ ",
+  "█████████████████████████",
+  "█▀  ▀█▀ ▀▀█████▀▀ ▀█▀  ▀█",
+  "           ▀█▀           ",
+]
+
+const instructions = [
+  "Arrows, WASD  fly; steer backward to hover        ",
+  "Space         cry: see far, but scatter the moths ",
+  "C or K        click: see near, and sneak up       ",
+  "P, Q          pause, quit                         ",
+]
+
+fn draw_title(edit frame: Frame) {
+  picture.blacken(edit frame)
+  var lines: List<(Text, Light)> = [
+    ("B A T   I N   A   B L A C K   C A V E", bat_light),
+    ("", text_light),
+  ]
+  for line in instructions { lines.push((line, text_light)) }
+  lines.push(("", text_light))
+  lines.push(("Eat moths {picture.moth_mark} to keep flying, and keep off the rock.", moth_light))
+  lines.push(("Follow the draft to the exit {picture.exit_mark}", exit_light))
+  lines.push(("", text_light))
+  lines.push(("Press Enter to begin", bat_light))
+  if frame.rows > lines.size + emblem.size {
+    lines = emblem.map(line => (Text(line), wing_light)) + [("", text_light)] + lines
+  }
+
+  // On a screen that's too short, the top is lost and not the prompt.
+  spare_rows = frame.rows - lines.size
+  top = min(spare_rows, spare_rows / 2)
+  for index, (text, light) in lines { put_centered(edit frame, top + index, text, light) }
 }
 
 fn put_centered(edit frame: Frame, row: Int, text: Str, light: Light) {

@@ -105,3 +105,19 @@ test "a stray Q in mid-flight only pauses" {
   player.press("q")
   expect player.session.has_quit()
 }
+
+test "the title explains the calls, and keeps its prompt on a short screen" {
+  var player = Player {}
+  expect player.sees("scatter the moths") and player.sees("sneak up")
+  player.session.resize((40, 5))
+  expect player.sees("Press Enter")
+}
+
+test "the draft comes from the exit's side, and the first hint goes at the first call" {
+  var player = Player {}
+  player.press("\r")
+  expect player.game().exit.x > player.game().bat.at.x + 40
+  expect (player.sees("draft →") or player.sees("draft ↗")) and player.sees("Press Space")
+  player.press(" ")
+  expect not player.sees("Press Space")
+}
