@@ -16,5 +16,5 @@
 4. **Every cave can be finished.** There's a route to the exit that's wide enough to fly, with
    enough moths along it that I won't starve.
 5. **Nothing gets into the rock.** I can't fly or eat through a wall, and no moth hides inside one.
-6. **I see only by my calls.** While I'm alive, the cave is black but for me, my rings and their
-   echoes.
+6. **I see only by my calls.** Until I escape or starve, the cave is black but for me, my rings and
+   their echoes.

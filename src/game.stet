@@ -46,7 +46,7 @@ pub fn Game.new(level: Level, energy: Energy) -> Game {
   }
 }
 
-fn Game.is_over(self) -> Bool { @stage is :escaped | :starved }
+pub fn Game.is_over(self) -> Bool { @stage is :escaped | :starved }
 
 pub fn Game.steer(edit self, way: Direction) {
   if @is_over() { return }

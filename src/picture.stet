@@ -3,7 +3,7 @@
 import extra/tui { Frame, Style }
 import ./echo { Echo }
 import ./game { Game }
-import ./geometry { Direction, Point }
+import ./geometry { Direction, Point, cells_between }
 
 // A terminal with few colors can't tell a faint ring from rock by shade, so there it gets dots.
 pub type Shading = smooth | coarse
@@ -71,9 +71,14 @@ pub fn draw(edit frame: Frame, game: Game, shading: Shading) {
     },
   }
 
-  picture.add_rings(game, shading)
-  picture.add_echoes(game)
-  picture.add_crumbs(game)
+  if game.is_over() {
+    picture.add_whole_cave(game)
+  } else {
+    picture.add_rings(game, shading)
+    picture.add_echoes(game)
+    picture.add_crumbs(game)
+  }
+
   picture.add_bat(game)
 
   blacken(edit frame)
@@ -151,6 +156,21 @@ fn glimmer(light: Light, heard: Echo) -> Light {
 // A brightness that's fixed for each cell, and makes the rock look rough.
 fn grain(at: Point) -> Int {
   68 + (at.x * at.x * 7 + at.y * at.y * 13 + at.x * at.y * 5) % 33
+}
+
+// Once a flight is over, the player gets to see what was there all along.
+fn Picture.add_whole_cave(edit self, game: Game) {
+  last = Point { x: game.cave.width - 1, y: game.cave.height - 1 }
+  for at in cells_between(Point { x: 0, y: 0 }, last) {
+    if not game.cave.is_open(at) {
+      is_wall = Direction.all.any(side => game.cave.is_open(at.step(side)))
+      @paint(at, rock_light.dimmed(grain(at) / if is_wall { 1 } else { 5 }))
+    } else if echo.is_in_exit(at, game.exit) {
+      @mark(at, exit_mark, exit_light)
+    }
+  }
+
+  for moth in game.moths { @mark(moth.at, moth_mark, moth_light) }
 }
 
 fn Picture.add_crumbs(edit self, game: Game) {

@@ -86,3 +86,14 @@ test "an echo only gets dimmer" {
 test "the bat is in view on a screen of any size" {
   expect not lit(drawn(new_game(), (each(1, 2, 20, 81, 200), each(1, 2, 7, 24, 60)))).is_empty()
 }
+
+test "when the bat starves, the whole cave is shown" {
+  var game = new_game()
+  game.call(:click)
+  run(edit game, 1199)
+  expect shows_only_the_bat(game)
+  run(edit game, 1)
+  lines = drawn(game).text().lines().map(line => line.char_list())
+  expect game.moths.all(moth => lines[moth.at.y / 2][moth.at.x] == 'ж')
+  expect lines[game.exit.y / 2][game.exit.x] == '▒' and lines[0][79] != ' '
+}
