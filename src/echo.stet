@@ -14,7 +14,7 @@ pub table Thing | lifetime: Int {
 pub data Echo { thing: Thing, age: Size = 0 }
 
 // The exit is a disc.
-pub fn is_in_exit(at: Point, exit: Point) -> Bool { at.is_within(2, exit) }
+pub fn is_in_exit(at: Point, exit: Point) -> Bool { at.squared_distance(exit) <= 5 }
 
 // An echo belongs to a cell and not to a moth, so it stays behind when the moth flees.
 pub type Glimmers { pub readonly echoes: Map<Point, Echo> = Map() }

@@ -12,9 +12,11 @@ const energy_per_step = 2 * bat.ticks_per_cell
 const longest_detour = 4
 const moth_spacing = bat.moth_energy / energy_per_step - 2 * longest_detour
 
-// Spare moths are scattered anywhere but right by the bat, and grow scarcer with depth.
+// Spare moths are scattered at random, and grow scarcer with depth.
 const cells_per_spare_moth = 200
-const start_clearance = 6
+
+// Moths keep this far from the start and the exit. One inside the exit couldn't be eaten.
+const clearance = 7
 
 // `route` lists each cell of one flight from the start to the exit. The player never sees it.
 pub data Plan { cave: Cave, start: Point, exit: Point, moths: List<Point>, route: List<Point> }
@@ -34,12 +36,13 @@ pub fn Level.new(width: Size, height: Size, depth: Depth, edit rng: Rng) -> Leve
   var moths = List<Point>(), route = List<Point>()
   for distance, at in shortest_path(came_from, exit) {
     route.push(at)
-    if distance > 0 and distance % moth_spacing == 0 {
+    if distance > 0 and distance % moth_spacing == 0 and not at.is_within(clearance, exit) {
       moths.push(take_detour(edit route, cave, at, edit rng))
     }
   }
 
-  perches = reachable.filter(at => not at.is_within(start_clearance, start))
+  perches =
+    reachable.filter(at => not at.is_within(clearance, start) and not at.is_within(clearance, exit))
   spare_moths = perches.size / cells_per_spare_moth / depth.isqrt()
   for perch in rng.sample(perches, spare_moths) { moths.push_unique(perch) }
 

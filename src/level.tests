@@ -17,7 +17,7 @@ test "a level of any size has a far exit, and moths that can all be reached" (
   expect (plan.cave.width, plan.cave.height) == (max(width, 48), max(height, 40))
   expect plan.route.size > 25 and not plan.moths.is_empty()
   reachable = explore(plan.cave, plan.start)
-  expect plan.moths.all(at => reachable.has(at))
+  expect plan.moths.all(at => reachable.has(at) and not at.is_within(2, plan.exit))
 }
 
 test "every chamber is joined to the rest" (depth: Depth, seed: Int) {

@@ -22,7 +22,6 @@ const cry_light = Light { red: 50, green: 80, blue: 200 }
 const click_light = Light { red: 10, green: 125, blue: 135 }
 
 pub const moth_mark = "ж"
-pub const exit_mark = "▒"
 
 // The light that's `percent` of the way from this one to `other`.
 fn Light.toward(self, other: Light, percent: Int) -> Light {
@@ -72,10 +71,10 @@ pub fn draw(edit frame: Frame, game: Game, shading: Shading) {
   }
 
   if game.is_over() {
-    picture.add_whole_cave(game)
+    picture.add_whole_cave(game, shading)
   } else {
     picture.add_rings(game, shading)
-    picture.add_echoes(game)
+    picture.add_echoes(game, shading)
     picture.add_crumbs(game)
   }
 
@@ -130,15 +129,25 @@ fn Picture.add_rings(edit self, game: Game, shading: Shading) {
   }
 }
 
-fn Picture.add_echoes(edit self, game: Game) {
+fn Picture.add_echoes(edit self, game: Game, shading: Shading) {
   for at, heard in game.glimmers.echoes {
     if heard.thing is :rock { @paint(at, glimmer(rock_light.dimmed(grain(at)), heard)) }
-    if heard.thing is :exit { @mark(at, exit_mark, glimmer(exit_light, heard)) }
+    if heard.thing is :exit {
+      @add_exit(at, game.exit, glimmer(exit_light, heard), shading)
+    }
   }
 
   // Moths go last, so that the cell which shares their character doesn't paint over them.
   for at, heard in game.glimmers.echoes {
     if heard.thing is :moth { @mark(at, moth_mark, glimmer(moth_light, heard)) }
+  }
+}
+
+// One cell of the exit, which is a hole with a bright rim.
+fn Picture.add_exit(edit self, at: Point, exit: Point, light: Light, shading: Shading) {
+  match shading {
+    :smooth => @paint(at, light.dimmed(25 + 15 * at.squared_distance(exit)))
+    :coarse => @mark(at, "▒", light)
   }
 }
 
@@ -159,14 +168,14 @@ fn grain(at: Point) -> Int {
 }
 
 // Once a flight is over, the player gets to see what was there all along.
-fn Picture.add_whole_cave(edit self, game: Game) {
+fn Picture.add_whole_cave(edit self, game: Game, shading: Shading) {
   last = Point { x: game.cave.width - 1, y: game.cave.height - 1 }
   for at in cells_between(Point { x: 0, y: 0 }, last) {
     if not game.cave.is_open(at) {
       is_wall = Direction.all.any(side => game.cave.is_open(at.step(side)))
       @paint(at, rock_light.dimmed(grain(at) / if is_wall { 1 } else { 5 }))
     } else if echo.is_in_exit(at, game.exit) {
-      @mark(at, exit_mark, exit_light)
+      @add_exit(at, game.exit, exit_light, shading)
     }
   }
 

@@ -1,8 +1,8 @@
 import random
 import ./level { Level }
 
-fn new_game() -> Game {
-  var rng = random.new(7)
+fn new_game(seed: Int = 7) -> Game {
+  var rng = random.new(seed)
   Game.new(Level.new(80, 46, 1, edit rng), 1200)
 }
 
@@ -66,15 +66,20 @@ test "the screen shows every echo in its place, and nothing that sound hasn't to
 }
 
 test "a moth is drawn where it was heard, though it has fled" {
-  var game = new_game()
-  game.call(:cry)
-  run(edit game, 70)
-  (at, _) = game.glimmers.echoes
-    .filter((_, heard) => heard.thing is :moth)
-    .entry_list()
-    .map(entry => (entry.key, entry.value))[0]
-  expect game.moths.all(moth => moth.at != at)
-  expect drawn(game).text().lines()[at.y / 2].char_list()[at.x] == 'ж'
+  var fled = 0
+  for seed in 0..10 {
+    var game = new_game(seed)
+    game.call(:cry)
+    run(edit game, 70)
+    for at, heard in game.glimmers.echoes {
+      if heard.thing is :moth {
+        expect drawn(game).text().lines()[at.y / 2].char_list()[at.x] == 'ж'
+        if game.moths.all(moth => moth.at != at) { fled += 1 }
+      }
+    }
+  }
+
+  expect fled >= 10
 }
 
 test "an echo only gets dimmer" {
@@ -93,7 +98,7 @@ test "when the bat starves, the whole cave is shown" {
   run(edit game, 1199)
   expect shows_only_the_bat(game)
   run(edit game, 1)
-  lines = drawn(game).text().lines().map(line => line.char_list())
+  lines = drawn(game, shading: :coarse).text().lines().map(line => line.char_list())
   expect game.moths.all(moth => lines[moth.at.y / 2][moth.at.x] == 'ж')
   expect lines[game.exit.y / 2][game.exit.x] == '▒' and lines[0][79] != ' '
 }

@@ -22,7 +22,7 @@ pub fn draw_status(edit frame: Frame, app: App) {
   frame.append("━".repeat(filled), energy_light.style())
   frame.append("─".repeat(gauge_width - filled), hint_light.dimmed(60).style())
   frame.append("  cave {app.depth}  {picture.moth_mark} {app.moths_eaten()}", text_light.style())
-  frame.append("  draft {arrow(current.bat.at, current.exit)}", exit_light.style())
+  frame.append("  exit {arrow(current.bat.at, current.exit)}", exit_light.style())
   frame.append("  Space cry  C click  P pause", hint_light.style())
 }
 
@@ -98,7 +98,7 @@ fn draw_title(edit frame: Frame) {
   for line in instructions { lines.push((line, text_light)) }
   lines.push(("", text_light))
   lines.push(("Eat moths {picture.moth_mark} to keep flying, and keep off the rock.", moth_light))
-  lines.push(("Follow the draft to the exit {picture.exit_mark}", exit_light))
+  lines.push(("Find the green exit. An arrow points the way.", exit_light))
   lines.push(("", text_light))
   lines.push(("Press Enter to begin", bat_light))
   if frame.rows > lines.size + emblem.size {

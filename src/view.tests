@@ -113,11 +113,11 @@ test "the title explains the calls, and keeps its prompt on a short screen" {
   expect player.sees("Press Enter")
 }
 
-test "the draft comes from the exit's side, and the first hint goes at the first call" {
+test "the arrow points to the exit, and the first hint goes at the first call" {
   var player = Player {}
   player.press("\r")
   expect player.game().exit.x > player.game().bat.at.x + 40
-  expect (player.sees("draft →") or player.sees("draft ↗")) and player.sees("Press Space")
+  expect (player.sees("exit →") or player.sees("exit ↗")) and player.sees("Press Space")
   player.press(" ")
   expect not player.sees("Press Space")
 }
