@@ -98,7 +98,7 @@ fn draw_title(edit frame: Frame) {
   for line in instructions { lines.push((line, text_light)) }
   lines.push(("", text_light))
   lines.push(("Eat moths {picture.moth_mark} to keep flying, and keep off the rock.", moth_light))
-  lines.push(("Find the green exit. An arrow points the way.", exit_light))
+  lines.push(("Find the green exit. The arrow points toward it.", exit_light))
   lines.push(("", text_light))
   lines.push(("Press Enter to begin", bat_light))
   if frame.rows > lines.size + emblem.size {
