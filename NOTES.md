@@ -18,3 +18,21 @@
 5. **Nothing gets into the rock.** I can't fly or eat through a wall, and no moth hides inside one.
 6. **I see only by my calls.** Until I escape or starve, the cave is black but for me, my rings and
    their echoes.
+
+## Other rules
+- A cave is dug to fit the terminal as it is when the cave begins, but is at least 48 columns by 20
+  rows. If the terminal is or becomes smaller than the cave, the view scrolls with the bat.
+- The bat doesn't get hungry in a new cave until its first move or call. Hovering then tires it as
+  much as flying does.
+- The bat holds at most 40 seconds of energy. It takes what it has left into the next cave, and
+  begins each with at least 25.
+- Reaching the exit on the tick when the energy runs out is an escape.
+- A crash stops the bat. Bumping the rock again before it has moved costs nothing.
+- The bat needs a moment's breath between two calls of one kind. It won't make a cry that would take
+  the last of its energy.
+- Sound goes only in straight lines. It doesn't bounce or bend around corners.
+- A frightened moth settles again a little way off, and only where a bat has room to fly. Moths don't
+  notice a silent bat.
+- A moth's echo goes early if the moth is eaten there, or a later ring finds the place empty.
+- After an escape or starvation, the whole cave is shown. Starving starts over from cave 1, with new
+  caves, and nothing is saved.
