@@ -112,9 +112,6 @@ fn move_moths(edit moths: [Moth], cave: Cave, rings: [Ring], edit rng: Rng) {
   claim every i in 0..moths.size { has_moved_fairly((old moths)[i], moths[i], cave, rings) }
 
   for next in 0..moths.size {
-    invariant every i in 0..next { has_moved_fairly((old moths)[i], moths[i], cave, rings) }
-    invariant every i in next..moths.size { moths[i] == (old moths)[i] }
-
     moths[next].fly(cave, edit rng)
     moths[next].listen(cave, rings)
   }
@@ -160,8 +157,6 @@ fn Game.feed(edit self) {
   claim every moth in old @moths { @moths.has(moth) or is_under_wing(@bat.at, @cave, moth.at) }
 
   for moth in @moths.filter(moth => @bat.can_catch(@cave, moth.at)) {
-    invariant is_part_of(@glimmers, old @glimmers)
-
     @bat.eat()
     @moths_eaten += 1
     @glimmers.forget_moth(moth.at)

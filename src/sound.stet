@@ -70,10 +70,6 @@ pub fn Ring.cells(self) -> List<Point> {
 
   var cells = List<Point>()
   for y in @origin.y - @radius..@origin.y + @radius + 1 {
-    invariant every at: Point {
-      if is_in_band(self, at) and at.y < y { cells.has(at) }
-    }
-
     for x in @origin.x - @radius..@origin.x + @radius + 1 {
       invariant every at: Point {
         if is_in_band(self, at) and (at.y < y or (at.y == y and at.x < x)) { cells.has(at) }
