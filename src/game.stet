@@ -111,9 +111,9 @@ pub fn Game.tick(edit self, edit rng: Rng) {
 fn move_moths(edit moths: [Moth], cave: Cave, rings: [Ring], edit rng: Rng) {
   claim every i in 0..moths.size { has_moved_fairly((old moths)[i], moths[i], cave, rings) }
 
-  for next in 0..moths.size {
-    moths[next].fly(cave, edit rng)
-    moths[next].listen(cave, rings)
+  for edit moth in moths {
+    moth.fly(cave, edit rng)
+    moth.listen(cave, rings)
   }
 }
 
