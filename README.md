@@ -24,7 +24,7 @@ glimmer shows where a moth was when your ring passed, which after a cry isn't wh
 It needs a Unicode terminal, and looks best in full color at 80 by 24 or more.
 
 ## What's proved
-These are about the game's state, for every tick that doesn't panic:
+These are about the game's state, for every tick of a flight that doesn't panic:
 - Sound stops at rock. A ring reaches a cell of air only if the straight line from the call doesn't
   so much as graze rock, and strikes rock only beside air that has such a line.
 - A resting moth stays put until a ring reaches it loudly enough, or it's eaten from close by with
