@@ -1,12 +1,5 @@
 # Notes
 
-## Open questions
-- **Does a click frighten moths?** The spec says both that calls frighten them and that a click lets
-  you sneak up. Here a click shows a moth from farther away than it frightens one, so it only costs
-  you the moth if you click when you're almost on it.
-- **Is there a last cave?** The spec names none, so the caves go on until the bat starves. They
-  tighten by less each time, toward tunnels that the bat's wings just fit through.
-
 ## Rules that must always hold
 1. **Sound stops at rock.** A ring never shows me, or frightens, anything that rock hides from the
    place where I called.
@@ -22,6 +15,8 @@
 ## Other rules
 - A cave is dug to fit the terminal as it is when the cave begins, but is at least 48 columns by 20
   rows. If the terminal is or becomes smaller than the cave, the view scrolls with the bat.
+- There's no last cave. The caves go on until the bat starves, and tighten by less each time, toward
+  tunnels that the bat's wings just fit through.
 - The bat doesn't get hungry in a new cave until its first move or call. Hovering then tires it as
   much as flying does.
 - The bat holds at most 40 seconds of energy. It takes what it has left into the next cave, and
@@ -31,6 +26,7 @@
 - The bat needs a moment's breath between two calls of one kind. It won't make a cry that would take
   the last of its energy.
 - Sound goes only in straight lines. It doesn't bounce or bend around corners.
+- A click frightens only a moth that's very near, within 4 cells. It shows one from farther away.
 - A frightened moth settles again a little way off, and only where a bat has room to fly. Moths don't
   notice a silent bat.
 - A moth's echo goes early if the moth is eaten there, or a later ring finds the place empty.
