@@ -1,3 +1,5 @@
+import ./geometry { Point }
+
 fn started(seed: u64) -> App {
   var app = App.new(seed)
   app.proceed(80, 46)
@@ -62,4 +64,73 @@ test "nothing happens during a pause" {
   expect app.current().bat == before and app.current().rings.size == 1
   app.toggle_pause()
   expect app.is_running()
+}
+
+// The column and row, counted from 1, at which an 80 by 24 terminal shows a cell.
+fn place(at: Point) -> (Int, Int) { (at.x + 1, at.y / 2 + 1) }
+
+fn App.moth_glimmers(self) -> List<Point> {
+  @current().glimmers.echoes.filter((_, heard) => heard.thing is :moth).keys()
+}
+
+// Cries and waits five seconds, by when each uneaten moth that the cry showed has to be resting at
+// least 4 cells from its glimmer. Returns the places of those glimmers.
+fn App.expect_cry_to_scatter(edit self) -> List<(Int, Int)> {
+  var perches = @current().moths.map(moth => moth.at), shown = List<Point>()
+  @call(:cry)
+  for _ in 0..150 {
+    before = @current().moths
+    @tick()
+    for at in @moth_glimmers() { shown.push_unique(at) }
+
+    // Moths keep their order, so an eaten one leaves a gap where the lists stop matching.
+    var kept = 0
+    for earlier in before {
+      if @current().moths.get(kept) is some(moth) and moth.at.is_within(1, earlier.at) {
+        kept += 1
+      } else {
+        _ = perches.remove(kept)
+      }
+    }
+  }
+
+  for i, moth in @current().moths {
+    expect moth.mood is :resting
+    expect moth.at.squared_distance(perches[i]) >= 16 or not shown.has(perches[i])
+  }
+
+  shown.map(at => place(at)).sorted()
+}
+
+test "a cry scatters the moths that it shows, though they're against the far wall" {
+  (seed, places) = each((3, [(18, 8), (45, 22)][..]), (9, [(12, 22), (13, 13), (18, 9)][..]))
+  var app = started(u64(seed))
+  expect app.expect_cry_to_scatter() == places
+}
+
+test "a moth that has fled before flees again" {
+  var app = started(48)
+  for _ in 0..4 { _ = app.expect_cry_to_scatter() }
+}
+
+test "a fled moth's glimmer stays until it fades, and sheltered moths neither show nor stir" {
+  var app = started(11)
+  moths = app.current().moths
+  exposed = moths.first_where(moth => place(moth.at) == (32, 9)) else panic("it isn't there")
+  sheltered = moths.filter(moth => [(21, 15), (34, 19), (37, 11)].has(place(moth.at)))
+  expect sheltered.size == 3
+  expect sheltered.all(moth => moth.at.is_within(Call.cry.reach, app.current().bat.at))
+
+  var ticks_shown = 0
+  app.call(:cry)
+  while app.is_running() {
+    app.tick()
+    shown = app.moth_glimmers()
+    if shown.has(exposed.at) { ticks_shown += 1 }
+    expect sheltered.all(moth => app.current().moths.has(moth) and not shown.has(moth.at))
+  }
+
+  // The ring takes two ticks to pass, and the glimmer lasts for 90 from the second.
+  expect ticks_shown == 91
+  expect app.current().stage is :starved and not app.current().moths.has(exposed)
 }

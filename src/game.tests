@@ -1,5 +1,5 @@
 import ./digging { Depth }
-import ./sketch { room }
+import ./sketch { cave_of, place_of, room }
 
 const home = Point { x: 10, y: 10 }
 
@@ -141,4 +141,68 @@ test "however the bat flies, echoes are true and moths wait to be frightened" (s
     if game.stage is not :flying { break }
     expect_fair_tick(before, game)
   }
+}
+
+// A game in which a bat has just called, with one moth and no way to reach the exit.
+fn calling_at_moth(call: Call, cave: Cave, bat: Point, moth: Point) -> Game {
+  var game = Game {
+    cave,
+    exit: Point { x: -9, y: -9 },
+    bat: Bat.new(bat, 600),
+    moths: [Moth.new(moth)],
+  }
+
+  game.call(call)
+  game
+}
+
+const corner = Point { x: 2, y: 2 }
+
+test "a click from 3 cells along the wall drives a moth out of a corner" (seed: u16) {
+  bat = each(corner.offset(3, 0), corner.offset(0, 3), corner.offset(3, -1))
+  var game = calling_at_moth(:click, room(40, 40), bat, corner), rng = random.new(seed)
+  for _ in 0..3 + 90 { game.tick(edit rng) }
+  expect game.moths.all(moth => moth.mood is :resting and moth.at.squared_distance(corner) >= 16)
+}
+
+test "a click from 5 cells shows a moth in a corner, and it doesn't stir" {
+  var game = calling_at_moth(:click, room(40, 40), corner.offset(5, 0), corner)
+  for _ in 0..60 {
+    game.run(1)
+    expect game.moths == [Moth.new(corner)]
+  }
+
+  expect game.glimmers.echoes.get(corner)?.thing == some(:moth)
+}
+
+test "a moth at the blind end of a tunnel comes toward the cry" (seed: u16) {
+  var game = calling_at_moth(:cry, room(32, 5), corner.offset(20, 0), corner)
+  var rng = random.new(seed)
+  for _ in 0..20 + 90 {
+    before = game.moths[0].at
+    game.tick(edit rng)
+    expect game.moths[0].at.is_within(1, before)
+  }
+
+  expect game.moths[0].mood is :resting and game.moths[0].at.x >= corner.x + 4
+}
+
+test "a moth that's shut in a pocket with the bat settles in its one roomy cell" {
+  pocket = """
+    #######
+    #...###
+    #.m..b#
+    #...###
+    #######
+    """
+  perch = place_of(pocket, 'm')
+  var game = calling_at_moth(each(Call.all), cave_of(pocket), place_of(pocket, 'b'), perch)
+  game.run(3)
+  expect game.moths[0].mood is not :resting
+  for _ in 0..90 {
+    game.run(1)
+    expect game.moths[0].at == perch
+  }
+
+  expect game.moths == [Moth.new(perch)]
 }

@@ -121,3 +121,14 @@ test "the arrow points to the exit, and the first hint goes at the first call" {
   player.press(" ")
   expect not player.sees("Press Space")
 }
+
+test "a second cry doesn't show a moth where the first one did" {
+  var player = Player {}
+  player.press("\r")
+  for cry in 1..=2 {
+    player.press(" ")
+    player.wait(45)
+    expect (player.frame().text().lines()[21].char_list().get(44) == some('ж')) == (cry == 1)
+    player.wait(105)
+  }
+}
