@@ -4,6 +4,7 @@ import ./bat
 import ./cave { Cave }
 import ./digging { Depth }
 import ./geometry { Direction, Point }
+import ./routes
 
 // The route has to work for a bat that dawdles, and uses twice the energy that it needs to.
 const energy_per_step = 2 * bat.ticks_per_cell
@@ -28,13 +29,13 @@ pub type Level { pub readonly plan: Plan }
 pub fn Level.new(width: Size, height: Size, depth: Depth, edit rng: Rng) -> Level {
   (cave, start) =
     digging.dig(max(width, digging.min_width), max(height, digging.min_height), depth, edit rng)
-  came_from = explore(cave, start)
+  came_from = routes.explore(cave, start)
   reachable = came_from.keys()
   exit = reachable.last_where(at => at.square(1).all(near => cave.is_roomy(near)))
     else panic("every chamber has room for an exit")
 
   var moths = List<Point>(), route = List<Point>()
-  for distance, at in shortest_path(came_from, exit) {
+  for distance, at in routes.shortest_path(came_from, exit) {
     route.push(at)
     if distance > 0 and distance % moth_spacing == 0 and not at.is_within(clearance, exit) {
       moths.push(take_detour(edit route, cave, at, edit rng))
@@ -49,30 +50,6 @@ pub fn Level.new(width: Size, height: Size, depth: Depth, edit rng: Rng) -> Leve
   plan = Plan { cave, start, exit, moths, route }
   if not can_be_finished(plan) { panic("a cave was dug that can't be finished") }
   Level { plan }
-}
-
-// Maps each cell that a bat has room to fly to, nearest first, to the cell before it on the way.
-fn explore(cave: Cave, start: Point) -> Map<Point, Point?> {
-  var came_from = Map<Point, Point?>(), waiting = Deque<Point>()
-  came_from[start] = none
-  waiting.push_back(start)
-  while waiting.pop_front() is some(at) {
-    for way in Direction.all {
-      next = at.step(way)
-      if not came_from.has(next) and cave.is_roomy(next) {
-        came_from[next] = at
-        waiting.push_back(next)
-      }
-    }
-  }
-
-  came_from
-}
-
-fn shortest_path(came_from: Map<Point, Point?>, end: Point) -> List<Point> {
-  var backward: List<Point> = [end]
-  while came_from[backward[backward.size - 1]] is some(earlier) { backward.push(earlier) }
-  backward.reversed()
 }
 
 // Adds a short trip out from `from` and back to the route, and returns the cell where it turns.
