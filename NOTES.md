@@ -4,13 +4,16 @@
 1. **Sound stops at rock.** A ring never shows me, or frightens, anything that rock hides from the
    place where I called.
 2. **A moth stays put until a ring reaches it.** And one that my cry does reach flees.
-3. **Echoes don't lie.** A glimmer shows what was in that place when the ring passed. It never
-   follows a moth, and it soon fades.
+3. **Echoes don't lie.** A glimmer shows what was in that place when the ring passed. It stays
+   there, never follows a moth, and soon fades.
 4. **Every cave can be finished.** There's a route to the exit that's wide enough to fly, with
    enough moths along it that I won't starve.
 5. **Nothing gets into the rock.** I can't fly or eat through a wall, and no moth hides inside one.
 6. **I see only by my calls.** Until I escape or starve, the cave is black but for me, my rings and
    their echoes.
+7. **A moth that I frighten gets away from the spot, if there's anywhere to go.** It settles at least
+   4 cells, in a straight line, from where a ring last frightened it, and nearer only if it can fly
+   to no such place. A cell is one column wide and half a row tall.
 
 ## Other rules
 - A cave is dug to fit the terminal as it is when the cave begins, but is at least 48 columns by 20
@@ -27,8 +30,10 @@
   the last of its energy.
 - Sound goes only in straight lines. It doesn't bounce or bend around corners.
 - A click frightens only a moth that's very near, within 4 cells. It shows one from farther away.
-- A frightened moth settles again a little way off, and only where a bat has room to fly. Moths don't
-  notice a silent bat.
+- A frightened moth flies a cell at a time, only where a bat has room, and settles within three
+  seconds of its last fright. Moths don't notice a silent bat.
+- A moth flies away from the call until it's cornered. If it's then too near the spot, it turns back
+  or aside, by the way out that ends farthest from the call. It may pass the bat, and be eaten.
 - A moth's echo goes early if the moth is eaten there, or a later ring finds the place empty.
 - After an escape or starvation, the whole cave is shown. Starving starts over from cave 1, with new
   caves, and nothing is saved.

@@ -109,7 +109,7 @@ test "a cry scatters the moths that it shows, though they're against the far wal
 }
 
 test "a moth that has fled before flees again" {
-  var app = started(48)
+  var app = started(u64(each(1..=48)))
   for _ in 0..4 { _ = app.expect_cry_to_scatter() }
 }
 

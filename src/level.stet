@@ -29,7 +29,7 @@ pub type Level { pub readonly plan: Plan }
 pub fn Level.new(width: Size, height: Size, depth: Depth, edit rng: Rng) -> Level {
   (cave, start) =
     digging.dig(max(width, digging.min_width), max(height, digging.min_height), depth, edit rng)
-  came_from = routes.explore(cave, start)
+  came_from = routes.explore(cave, start, _ => false)
   reachable = came_from.keys()
   exit = reachable.last_where(at => at.square(1).all(near => cave.is_roomy(near)))
     else panic("every chamber has room for an exit")

@@ -17,13 +17,13 @@ test "a level of any size has a far exit, and moths that can all be reached" (
   plan = plan_of(width, height, depth, seed)
   expect (plan.cave.width, plan.cave.height) == (max(width, 48), max(height, 40))
   expect plan.route.size > 25 and not plan.moths.is_empty()
-  reachable = routes.explore(plan.cave, plan.start)
+  reachable = routes.explore(plan.cave, plan.start, _ => false)
   expect plan.moths.all(at => reachable.has(at) and not at.is_within(2, plan.exit))
 }
 
 test "every chamber is joined to the rest" (depth: Depth, seed: Int) {
   plan = plan_of(96, 60, depth, seed)
-  plots = routes.explore(plan.cave, plan.start).keys().map(at => (at.x / 24, at.y / 20))
+  plots = routes.explore(plan.cave, plan.start, _ => false).keys().map(at => (at.x / 24, at.y / 20))
   expect Set.of(plots).size == 12
 }
 

@@ -2,16 +2,24 @@
 import random { Rng }
 import ./cave { Cave, has_air_around }
 import ./geometry { Direction, Point, is_no_farther }
+import ./routes
 import ./sound { Call, Ring, has_arrived }
 
 const ticks_per_flutter = 2
 
+// A frightened moth settles at least this far from the spot, if it can fly to any such place.
+const getaway = 4
+
+// How far a moth flutters from the noise, unless it's cornered first.
 table flutters_after(call: Call) -> Size {
   :click => 7
   :cry   => 14
 }
 
-pub type Mood = resting | fleeing(from: Point, ticks_left: Size)
+// `spot` is where a ring last frightened the moth, and `noise` is where that ring came from.
+pub data Flight { spot: Point, noise: Point, flutters_left: Size, ticks: Size = 0 }
+
+pub type Mood = resting | fleeing(Flight)
 
 pub type Moth { pub readonly at: Point, pub readonly mood: Mood = :resting }
 
@@ -21,15 +29,16 @@ pub fn Moth.new(at: Point) -> Moth { Moth { at } }
 pub fn Moth.listen(edit self, cave: Cave, rings: [Ring]) {
   claim @at == old @at
   claim if rings.any(ring => is_loud_at(ring, cave, @at)) {
-    @mood is :fleeing(_, _)
+    @mood is :fleeing(_)
   } else {
     self == old self
   }
 
   for ring in rings {
     if @at.is_within(ring.call.scare_reach, ring.origin) and ring.reaches(cave, @at) {
-      // The extra tick holds it still until the ring has passed, so that it leaves only one echo.
-      @mood = :fleeing(ring.origin, flutters_after(ring.call) * ticks_per_flutter + 1)
+      // Starting a new flight holds it still until the ring has passed, so it leaves only one echo.
+      @mood =
+        :fleeing(Flight { spot: @at, noise: ring.origin, flutters_left: flutters_after(ring.call) })
       return
     }
   }
@@ -45,18 +54,41 @@ pub fn Moth.fly(edit self, cave: Cave, edit rng: Rng) {
   claim @at == old @at or has_air_around(cave, @at)
   claim (@at.x - old @at.x).abs() + (@at.y - old @at.y).abs() <= 1
 
-  :fleeing(from, ticks_left) = @mood else return
-  @mood = if ticks_left > 1 { :fleeing(from, ticks_left - 1) } else { :resting }
-  if ticks_left % ticks_per_flutter != 0 { return }
-
-  if rng.choice(escapes(cave, @at, from)) is some(way) { @at = @at.step(way) }
+  if edit @mood is :fleeing(flight) {
+    flight.ticks += 1
+    if flight.ticks % ticks_per_flutter != 0 { return }
+    if flight.next_way(cave, @at, edit rng) is some(way) {
+      @at = @at.step(way)
+    } else {
+      @mood = :resting
+    }
+  }
 }
 
-// The ways that lead farther from the noise, or for a cornered moth, any way that it can go.
-fn escapes(cave: Cave, at: Point, noise: Point) -> List<Direction> {
-  claim every way in result { has_air_around(cave, at.step(way)) }
+// Returns none when it's time to settle. Once a moth is cornered, it gives up fluttering from the
+// noise for good, or else each step out of the corner would be followed by one back in.
+fn Flight.next_way(edit self, cave: Cave, at: Point, edit rng: Rng) -> Direction? {
+  claim if result is some(way) { has_air_around(cave, at.step(way)) }
 
   ways = Direction.all.filter(way => cave.is_roomy(at.step(way)))
-  away = ways.filter(way => at.step(way).squared_distance(noise) > at.squared_distance(noise))
-  if away.is_empty() { ways } else { away }
+  away = ways.filter(way => at.step(way).squared_distance(@noise) > at.squared_distance(@noise))
+  if @flutters_left > 0 and not away.is_empty() {
+    @flutters_left -= 1
+    return rng.choice(away)
+  }
+
+  @flutters_left = 0
+  if @is_clear(at) { return none }
+  route = try @route_out(cave, at)
+  ways.first_where(way => at.step(way) == route[1]) else panic("a route has room to fly")
+}
+
+fn Flight.is_clear(self, at: Point) -> Bool { at.squared_distance(@spot) >= getaway * getaway }
+
+// The route that gets clear of the spot at the place farthest from the noise. A tie goes to the
+// shorter route, so the moth doesn't change its mind on the way.
+fn Flight.route_out(self, cave: Cave, at: Point) -> List<Point>? {
+  came_from = routes.explore(cave, at, cell => @is_clear(cell))
+  ends = came_from.keys().filter(cell => @is_clear(cell))
+  routes.shortest_path(came_from, try ends.max_by(end => end.squared_distance(@noise)))
 }

@@ -1,6 +1,6 @@
 import ./digging { Depth }
 import ./geometry { cells_between }
-import ./sketch { room }
+import ./sketch { cave_of, place_of, room }
 import ./sound
 
 // The moth, once a call from `origin` has died away and it has had time to settle.
@@ -47,6 +47,36 @@ test "a moth doesn't stir before the ring gets to it" {
 test "a moth with nowhere to go stays where it is" {
   nook = Point { x: 2, y: 2 }
   expect after_call(:cry, Point { x: 1, y: 1 }, room(5, 5), nook, 1) == Moth.new(nook)
+}
+
+test "in the open, a moth flutters 14 cells from a cry and 7 from a click" (seed: u16) {
+  (call, cells) = each((Call.cry, 14), (Call.click, 7))
+  perch = caller.offset(3, 0)
+  moth = after_call(call, caller, room(60, 41), perch, seed)
+  expect (moth.at.x - perch.x).abs() + (moth.at.y - perch.y).abs() == cells
+}
+
+test "a cornered moth leaves by the wall that's farther from the bat" (seed: u16) {
+  corner = Point { x: 2, y: 2 }
+  (bat, perch) =
+    each((corner.offset(9, 3), corner.offset(0, 4)), (corner.offset(3, 9), corner.offset(4, 0)))
+  expect after_call(:cry, bat, room(20, 20), corner, seed) == Moth.new(perch)
+}
+
+test "a moth finds a way out that turns a corner" (seed: u16) {
+  hook = """
+    #########
+    #.......#
+    #.......#
+    #.......#
+    #...#...#
+    #.m.#...#
+    #...#...#
+    #########
+    """
+  spot = place_of(hook, 'm')
+  moth = after_call(:click, spot.offset(0, -3), cave_of(hook), spot, seed)
+  expect moth.mood is :resting and is_4_cells_from(moth.at, spot)
 }
 
 fn has_room(cave: Cave, at: Point) -> Bool { at.square(1).all(near => cave.is_open(near)) }
