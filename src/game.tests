@@ -206,3 +206,19 @@ test "a moth that's shut in a pocket with the bat settles in its one roomy cell"
 
   expect game.moths == [Moth.new(perch)]
 }
+
+test "the glimmer of a moth in flight stays where a click found it" {
+  var game = calling_at_moth(:cry, room(32, 5), corner.offset(11, 0), corner)
+  game.run(each(0..15))
+  game.call(:click)
+  var found = List<Point>()
+  for _ in 0..30 {
+    game.run(1)
+    for at, heard in game.glimmers.echoes {
+      // The click comes second, so it may wipe the cry's glimmer in the corner.
+      if heard.thing is :moth and at != corner { found.push_unique(at) }
+    }
+
+    expect found.size <= 1 and found.all(at => game.glimmers.echoes.has(at))
+  }
+}
