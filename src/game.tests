@@ -127,6 +127,18 @@ fn expect_fair_tick(before: Game, after: Game) {
       expect (heard.thing is :moth) == after.moths.any(moth => moth.at == at)
     }
   }
+
+  // A moth's glimmer stays until it fades, a moth is eaten there, or another ring gets there.
+  for at, heard in before.glimmers.echoes {
+    if heard.thing is :moth and after.glimmers.echoes.get(at)?.thing != some(:moth) {
+      expect heard.age + 1 == heard.thing.lifetime
+        or after.crumbs.has(Crumbs { at })
+        or after.rings.any(ring => {
+          ring.is_passing(at)
+            and (ring.radius == 1 or not at.is_within(ring.radius - 1, ring.origin))
+        })
+    }
+  }
 }
 
 test "however the bat flies, echoes are true and moths wait to be frightened" (seed: Int) {
@@ -220,5 +232,27 @@ test "the glimmer of a moth in flight stays where a click found it" {
     }
 
     expect found.size <= 1 and found.all(at => game.glimmers.echoes.has(at))
+  }
+}
+
+test "however fast the bat clicks after a cry, a moth's glimmers stay and it settles" (seed: Int) {
+  var rng = random.new(seed)
+  cave = room(rng.between(9, 16), rng.between(5, 16))
+  perch = Point { x: rng.between(6, cave.width - 3), y: rng.between(2, cave.height - 3) }
+  var game = calling_at_moth(:cry, cave, Point { x: 1, y: rng.between(1, cave.height - 2) }, perch)
+  var ticks_since_fright = 0
+  for _ in 0..130 {
+    game.call(:click)
+    before = copy game
+    game.tick(edit rng)
+    expect_fair_tick(before, game)
+
+    moth = game.moths.first() else break
+    is_frightened = game.rings.any(ring => {
+      ring.reaches(cave, moth.at) and (ring.call is :cry or moth.at.is_within(4, ring.origin))
+    })
+
+    ticks_since_fright = if is_frightened { 0 } else { ticks_since_fright + 1 }
+    expect moth.mood is :resting or ticks_since_fright < 90
   }
 }
