@@ -34,6 +34,7 @@
   seconds of its last fright. Moths don't notice a silent bat.
 - A moth flies away from the call until it's cornered. If it's then too near the spot, it turns back
   or aside, by the way out that ends farthest from the call. It may pass the bat, and be eaten.
+- A flying moth holds still for the moment that any ring takes to pass it, so it leaves one glimmer.
 - A moth's echo goes early if the moth is eaten there, or a later ring finds the place empty.
 - After an escape or starvation, the whole cave is shown. Starving starts over from cave 1, with new
   caves, and nothing is saved.

@@ -112,7 +112,7 @@ fn move_moths(edit moths: [Moth], cave: Cave, rings: [Ring], edit rng: Rng) {
   claim every i in 0..moths.size { has_moved_fairly((old moths)[i], moths[i], cave, rings) }
 
   for edit moth in moths {
-    moth.fly(cave, edit rng)
+    moth.fly(cave, rings, edit rng)
     moth.listen(cave, rings)
   }
 }

@@ -17,7 +17,7 @@ table flutters_after(call: Call) -> Size {
 }
 
 // `spot` is where a ring last frightened the moth, and `noise` is where that ring came from.
-pub data Flight { spot: Point, noise: Point, flutters_left: Size, ticks: Size = 0 }
+pub data Flight { spot: Point, noise: Point, flutters_left: Size, ticks_in_cell: Size = 0 }
 
 pub type Mood = resting | fleeing(Flight)
 
@@ -36,7 +36,6 @@ pub fn Moth.listen(edit self, cave: Cave, rings: [Ring]) {
 
   for ring in rings {
     if @at.is_within(ring.call.scare_reach, ring.origin) and ring.reaches(cave, @at) {
-      // Starting a new flight holds it still until the ring has passed, so it leaves only one echo.
       @mood =
         :fleeing(Flight { spot: @at, noise: ring.origin, flutters_left: flutters_after(ring.call) })
       return
@@ -49,14 +48,19 @@ pub spec fn is_loud_at(ring: Ring, cave: Cave, at: Point) -> Bool {
 }
 
 // Moves on by one tick. A moth only goes where a bat has room to follow it.
-pub fn Moth.fly(edit self, cave: Cave, edit rng: Rng) {
+pub fn Moth.fly(edit self, cave: Cave, rings: [Ring], edit rng: Rng) {
   claim if old @mood is :resting { self == old self }
   claim @at == old @at or has_air_around(cave, @at)
   claim (@at.x - old @at.x).abs() + (@at.y - old @at.y).abs() <= 1
 
   if edit @mood is :fleeing(flight) {
-    flight.ticks += 1
-    if flight.ticks % ticks_per_flutter != 0 { return }
+    flight.ticks_in_cell += 1
+    if flight.ticks_in_cell < ticks_per_flutter { return }
+
+    // It waits for any ring to pass, which would otherwise wipe the echo that it had just made.
+    if rings.any(ring => ring.reaches(cave, @at)) { return }
+
+    flight.ticks_in_cell = 0
     if flight.next_way(cave, @at, edit rng) is some(way) {
       @at = @at.step(way)
     } else {

@@ -8,8 +8,8 @@ fn after_call(call: Call, origin: Point, cave: Cave, at: Point, seed: u16) -> Mo
   var moth = Moth.new(at), rng = random.new(seed)
   var rings: List<Ring> = [Ring.new(call, origin)]
   for _ in 0..100 {
-    moth.fly(cave, edit rng)
     sound.spread(edit rings)
+    moth.fly(cave, rings, edit rng)
     moth.listen(cave, rings)
   }
 
@@ -112,7 +112,7 @@ fn expect_to_get_away(cave: Cave, edit rng: Rng) {
 
     before = copy moth
     sound.spread(edit rings)
-    moth.fly(cave, edit rng)
+    moth.fly(cave, rings, edit rng)
     moth.listen(cave, rings)
     expect moth.at.is_within(1, before.at) and has_room(cave, moth.at)
 
