@@ -29,6 +29,8 @@ These are about the game's state, for every tick of a flight that doesn't panic:
   so much as graze rock, and strikes rock only beside air that has such a line.
 - A resting moth stays put until a ring reaches it loudly enough, or it's eaten from close by with
   no rock in between.
+- A frightened moth doesn't settle less than 4 cells from where a ring last frightened it, unless no
+  route with room to fly leads it that far.
 - Echoes are truthful. Each cell that a ring is touching shows what's in it at that tick. Every
   other echo is an earlier one, in the same place and a tick nearer to its end.
 - Neither the bat nor a moth is ever in the rock.
@@ -40,6 +42,7 @@ The moths that you scatter, and the energy that you spend on cries and crashes, 
 
 ## What's only tested
 That the digging always passes that check, that the real bat survives the route, and that all moths
-start within reach. That caves get tighter on average. How fast rings spread, that frightened moths
-get away, and the bat's steering and hunger. The keys, and all of the drawing, including that the
-screen shows no more than the rings and echoes.
+start within reach. That caves get tighter on average. How fast rings spread, that a frightened moth
+does settle within three seconds, and that its glimmer doesn't go early. The bat's steering and
+hunger. The keys, and all of the drawing, including that the screen shows no more than the rings and
+echoes.

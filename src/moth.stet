@@ -2,7 +2,7 @@
 import random { Rng }
 import ./cave { Cave, has_air_around }
 import ./geometry { Direction, Point, is_no_farther }
-import ./routes
+import ./routes { is_route }
 import ./sound { Call, Ring, has_arrived }
 
 const ticks_per_flutter = 2
@@ -29,7 +29,7 @@ pub fn Moth.new(at: Point) -> Moth { Moth { at } }
 pub fn Moth.listen(edit self, cave: Cave, rings: [Ring]) {
   claim @at == old @at
   claim if rings.any(ring => is_loud_at(ring, cave, @at)) {
-    @mood is :fleeing(_)
+    @mood is :fleeing(flight) and flight.spot == @at
   } else {
     self == old self
   }
@@ -53,6 +53,14 @@ pub fn Moth.fly(edit self, cave: Cave, rings: [Ring], edit rng: Rng) {
   claim @at == old @at or has_air_around(cave, @at)
   claim (@at.x - old @at.x).abs() + (@at.y - old @at.y).abs() <= 1
 
+  // It remembers where it was frightened, and doesn't settle until it has got away from there.
+  claim if old @mood is :fleeing(flight) {
+    match @mood {
+      :fleeing(later) => later.spot == flight.spot
+      :resting => is_far(@at, flight.spot) or is_shut_in(cave, @at, flight.spot)
+    }
+  }
+
   if edit @mood is :fleeing(flight) {
     flight.ticks_in_cell += 1
     if flight.ticks_in_cell < ticks_per_flutter { return }
@@ -69,10 +77,23 @@ pub fn Moth.fly(edit self, cave: Cave, rings: [Ring], edit rng: Rng) {
   }
 }
 
+spec fn is_far(at: Point, spot: Point) -> Bool {
+  (at.x - spot.x) * (at.x - spot.x) + (at.y - spot.y) * (at.y - spot.y) >= 4 * 4
+}
+
+// Whether no route from `at`, however long, gets far from the spot.
+spec fn is_shut_in(cave: Cave, at: Point, spot: Point) -> Bool {
+  every route: [Point] {
+    if is_route(cave, at, route) { not is_far(route[route.size - 1], spot) }
+  }
+}
+
 // Returns none when it's time to settle. Once a moth is cornered, it gives up fluttering from the
 // noise for good, or else each step out of the corner would be followed by one back in.
 fn Flight.next_way(edit self, cave: Cave, at: Point, edit rng: Rng) -> Direction? {
   claim if result is some(way) { has_air_around(cave, at.step(way)) }
+  claim if result is none { is_far(at, @spot) or is_shut_in(cave, at, @spot) }
+  claim @spot == old @spot
 
   ways = Direction.all.filter(way => cave.is_roomy(at.step(way)))
   away = ways.filter(way => at.step(way).squared_distance(@noise) > at.squared_distance(@noise))
@@ -87,12 +108,24 @@ fn Flight.next_way(edit self, cave: Cave, at: Point, edit rng: Rng) -> Direction
   ways.first_where(way => at.step(way) == route[1]) else panic("a route has room to fly")
 }
 
-fn Flight.is_clear(self, at: Point) -> Bool { at.squared_distance(@spot) >= getaway * getaway }
+fn Flight.is_clear(self, at: Point) -> Bool {
+  claim result == is_far(at, @spot)
+
+  at.squared_distance(@spot) >= getaway * getaway
+}
 
 // The route that gets clear of the spot at the place farthest from the noise. A tie goes to the
 // shorter route, so the moth doesn't change its mind on the way.
 fn Flight.route_out(self, cave: Cave, at: Point) -> List<Point>? {
+  claim if result is none { is_shut_in(cave, at, @spot) }
+
   came_from = routes.explore(cave, at, cell => @is_clear(cell))
   ends = came_from.keys().filter(cell => @is_clear(cell))
+  prove every route: [Point] {
+    if ends.is_empty() and is_route(cave, at, route) { came_from.has(route[route.size - 1]) }
+  } by {
+    routes.stays_inside(cave, came_from, at, route)
+  }
+
   routes.shortest_path(came_from, try ends.max_by(end => end.squared_distance(@noise)))
 }
