@@ -5,7 +5,7 @@ import ./cave { Cave }
 import ./echo { Echo, Glimmers, is_part_of, is_touching, is_true_now }
 import ./geometry { Direction, Point }
 import ./level { Level }
-import ./moth { Moth, is_loud_at }
+import ./moth { Moth, has_carried_on, is_loud_at }
 import ./sound { Call, Ring }
 
 // The bat roosts until the player's first move or call, and doesn't get hungry there.
@@ -70,6 +70,13 @@ pub fn Game.tick(edit self, edit rng: Rng) {
     }
   }
 
+  // A moth flees from where a ring last frightened it, and only settles once it has got away.
+  claim if old @stage is :flying {
+    every moth in @moths {
+      any earlier in old @moths { has_heeded(earlier, moth, @cave, @rings) }
+    }
+  }
+
   // A cell that a ring is touching shows what's there. Any other echo is an old one, a tick older.
   claim if old @stage is :flying {
     every at: Point {
@@ -110,6 +117,7 @@ pub fn Game.tick(edit self, edit rng: Rng) {
 
 fn move_moths(edit moths: [Moth], cave: Cave, rings: [Ring], edit rng: Rng) {
   claim every i in 0..moths.size { has_moved_fairly((old moths)[i], moths[i], cave, rings) }
+  claim every i in 0..moths.size { has_heeded((old moths)[i], moths[i], cave, rings) }
 
   for edit moth in moths {
     moth.fly(cave, rings, edit rng)
@@ -121,6 +129,14 @@ spec fn has_moved_fairly(before: Moth, after: Moth, cave: Cave, rings: [Ring]) -
   is_undisturbed =
     before.mood is :resting and not rings.any(ring => is_loud_at(ring, cave, before.at))
   if is_undisturbed { after == before } else { after.at == before.at or cave.is_open(after.at) }
+}
+
+spec fn has_heeded(before: Moth, after: Moth, cave: Cave, rings: [Ring]) -> Bool {
+  if rings.any(ring => is_loud_at(ring, cave, after.at)) {
+    after.mood is :fleeing(flight) and flight.spot == after.at
+  } else {
+    has_carried_on(before, after, cave)
+  }
 }
 
 fn record_echoes(edit glimmers: Glimmers, rings: [Ring], cave: Cave, moths: [Moth], exit: Point) {
@@ -155,6 +171,7 @@ spec fn has_aged(before: Glimmers, at: Point, heard: Echo) -> Bool {
 fn Game.feed(edit self) {
   claim is_part_of(@glimmers, old @glimmers)
   claim every moth in old @moths { @moths.has(moth) or is_under_wing(@bat.at, @cave, moth.at) }
+  claim every moth in @moths { (old @moths).has(moth) }
 
   for moth in @moths.filter(moth => @bat.can_catch(@cave, moth.at)) {
     @bat.eat()

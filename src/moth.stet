@@ -52,14 +52,7 @@ pub fn Moth.fly(edit self, cave: Cave, rings: [Ring], edit rng: Rng) {
   claim if old @mood is :resting { self == old self }
   claim @at == old @at or has_air_around(cave, @at)
   claim (@at.x - old @at.x).abs() + (@at.y - old @at.y).abs() <= 1
-
-  // It remembers where it was frightened, and doesn't settle until it has got away from there.
-  claim if old @mood is :fleeing(flight) {
-    match @mood {
-      :fleeing(later) => later.spot == flight.spot
-      :resting => is_far(@at, flight.spot) or is_shut_in(cave, @at, flight.spot)
-    }
-  }
+  claim has_carried_on(old self, self, cave)
 
   if edit @mood is :fleeing(flight) {
     flight.ticks_in_cell += 1
@@ -74,6 +67,16 @@ pub fn Moth.fly(edit self, cave: Cave, rings: [Ring], edit rng: Rng) {
     } else {
       @mood = :resting
     }
+  }
+}
+
+// A resting moth stays as it is. A fleeing one remembers where it was frightened, and doesn't
+// settle until it has got away from there.
+pub spec fn has_carried_on(before: Moth, after: Moth, cave: Cave) -> Bool {
+  :fleeing(flight) = before.mood else return after == before
+  match after.mood {
+    :fleeing(later) => later.spot == flight.spot
+    :resting => is_far(after.at, flight.spot) or is_shut_in(cave, after.at, flight.spot)
   }
 }
 
