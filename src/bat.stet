@@ -81,12 +81,23 @@ fn Bat.tire(edit self, cost: Size) { @energy = max(@energy - cost, 0) }
 
 // Returns false if the bat is out of breath, or the call would take the last of its energy.
 pub fn Bat.try_call(edit self, call: Call) -> Bool {
+  claim result == can_call(old self, call)
+  claim @at == old @at
+  claim if old @energy > 0 { @energy > 0 }
+
   effort = effort_of(call)
   edit wait = if call is :cry { @ticks_until_cry } else { @ticks_until_click }
   if wait > 0 or @energy <= effort.energy { return false }
   wait = effort.breath
   @tire(effort.energy)
   true
+}
+
+pub spec fn can_call(bat: Bat, call: Call) -> Bool {
+  bat.energy > effort_of(call).energy and match call {
+    :click => bat.ticks_until_click == 0
+    :cry => bat.ticks_until_cry == 0
+  }
 }
 
 // A moth is in reach if it's under the bat's wings, with no rock between them.

@@ -1,12 +1,12 @@
 // One bat's flight through one cave, a tick at a time.
 import random { Rng }
-import ./bat { Bat, Energy, is_under_wing }
+import ./bat { Bat, Energy, can_call, is_under_wing }
 import ./cave { Cave }
 import ./echo { Echo, Glimmers, is_part_of, is_touching, is_true_now }
 import ./geometry { Direction, Point }
 import ./level { Level }
 import ./moth { Moth, has_carried_on, is_loud_at }
-import ./sound { Call, Ring }
+import ./sound { Call, Ring, have_spread }
 
 // The bat roosts until the player's first move or call, and doesn't get hungry there.
 pub type Stage = roosting | flying | escaped | starved
@@ -32,11 +32,16 @@ pub type Game {
   // Neither the bat nor any moth is ever inside the rock.
   claim @cave.is_open(@bat.at)
   claim every moth in @moths { @cave.is_open(moth.at) }
+  // The cave and its exit never change.
+  claim every method { @cave == old @cave and @exit == old @exit }
+  // Only a call starts a ring, and only time changes one.
+  claim every method except [call, tick] { @rings == old @rings }
 
 // The bat keeps the energy that it arrives with, but never starts with less than a level's route
 // was planned for.
 pub fn Game.new(level: Level, energy: Energy) -> Game {
   claim result.bat.energy >= bat.starting_energy
+  claim result.rings.is_empty()
 
   Game {
     cave: level.plan.cave,
@@ -55,6 +60,13 @@ pub fn Game.steer(edit self, way: Direction) {
 }
 
 pub fn Game.call(edit self, call: Call) {
+  // A call that the bat has the breath for starts one ring, where the bat is.
+  claim if not (old self).is_over() and can_call(old @bat, call) {
+    @rings == old @rings + [Ring.new(call, @bat.at)]
+  } else {
+    @rings == old @rings
+  }
+
   if @is_over() { return }
   @stage = :flying
   if @bat.try_call(call) { @rings.push(Ring.new(call, @bat.at)) }
@@ -63,6 +75,9 @@ pub fn Game.call(edit self, call: Call) {
 // Everything moves before the rings are heard, so that an echo shows where things are when the tick
 // ends.
 pub fn Game.tick(edit self, edit rng: Rng) {
+  // Each ring grows by a cell around the place of its call, until it has gone as far as it carries.
+  claim if old @stage is :flying { have_spread(old @rings, @rings) } else { @rings == old @rings }
+
   // A resting moth that no ring frightens stays put, unless it's eaten.
   claim every moth in old @moths {
     if moth.mood is :resting and not @rings.any(ring => is_loud_at(ring, @cave, moth.at)) {

@@ -256,3 +256,17 @@ test "however fast the bat clicks after a cry, a moth's glimmers stay and it set
     expect moth.mood is :resting or ticks_since_fright < 90
   }
 }
+
+test "a ring stays around the place of its call as the bat flies on, and ends at its reach" {
+  (call, reach) = each((Call.click, 12), (Call.cry, 36))
+  var game = game_with([])
+  game.steer(:right)
+  game.run(8)
+  game.call(call)
+  for radius in 0..=reach {
+    expect game.rings.map(ring => (ring.origin, Int(ring.radius))) == [(home.offset(2, 0), radius)]
+    game.run(1)
+  }
+
+  expect game.rings.is_empty() and game.bat.at.x > home.x + 2
+}

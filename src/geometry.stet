@@ -37,6 +37,26 @@ pub spec fn is_no_farther(distance: Int, a: Point, b: Point) -> Bool {
   (a.x - b.x) * (a.x - b.x) + (a.y - b.y) * (a.y - b.y) <= distance * distance
 }
 
+// Whether two cells are the same, or share a side.
+pub spec fn is_within_a_step(a: Point, b: Point) -> Bool {
+  (a.x - b.x).abs() + (a.y - b.y).abs() <= 1
+}
+
+pub proof fn a_step_adds_a_cell(distance: Int, from: Point, to: Point, center: Point) {
+  require distance >= 0, is_within_a_step(from, to), is_no_farther(distance, to, center)
+
+  claim is_no_farther(distance + 1, from, center)
+
+  prove (to.x - center.x).abs() <= distance
+  prove (to.y - center.y).abs() <= distance
+
+  if from.x == to.x {
+    prove is_no_farther(distance + 1, from, center) by { cases from.y - to.y }
+  } else {
+    prove is_no_farther(distance + 1, from, center) by { cases from.x - to.x }
+  }
+}
+
 // The cells of a rectangle, including both of these corners.
 pub fn cells_between(top_left: Point, bottom_right: Point) -> List<Point> {
   var cells = List<Point>()

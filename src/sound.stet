@@ -1,6 +1,6 @@
 // The bat's calls, and the rings in which they spread.
 import ./cave { Cave, is_unobstructed }
-import ./geometry { Direction, Point, is_no_farther }
+import ./geometry { Direction, Point, is_no_farther, is_within_a_step }
 
 // A call shows what's within `reach` cells, and frightens the moths within `scare_reach`.
 pub table Call | reach: Int | scare_reach: Int {
@@ -13,13 +13,42 @@ pub table Call | reach: Int | scare_reach: Int {
 const thickness = 2
 
 pub type Ring { pub readonly call: Call, pub readonly origin: Point, pub readonly radius: Size = 0 }
+  claim @radius <= @call.reach
 
-pub fn Ring.new(call: Call, origin: Point) -> Ring { Ring { call, origin } }
+pub fn Ring.new(call: Call, origin: Point) -> Ring {
+  claim result.call == call and result.origin == origin and result.radius == 0
+
+  Ring { call, origin }
+}
 
 // Grows each ring by a cell, and drops those that have gone as far as they carry.
 pub fn spread(edit rings: List<Ring>) {
+  claim have_spread(old rings, rings)
+
   rings.retain(ring => ring.radius < ring.call.reach)
   for edit ring in rings { ring.radius += 1 }
+}
+
+// Each ring that had farther to go is a cell wider, around the same origin, and there's no other.
+pub spec fn have_spread(before: [Ring], after: [Ring]) -> Bool {
+  lasting = before.filter(ring => ring.radius < ring.call.reach)
+  after.size == lasting.size and every i in 0..after.size { has_grown(lasting[i], after[i]) }
+}
+
+spec fn has_grown(before: Ring, after: Ring) -> Bool {
+  after.call == before.call and after.origin == before.origin and after.radius == before.radius + 1
+}
+
+// Nothing that moves by a cell in a tick can get from outside a ring to inside it unnoticed.
+pub proof fn nothing_slips_through(before: Ring, after: Ring, from: Point, to: Point) {
+  require has_grown(before, after), is_within_a_step(from, to)
+  require not is_no_farther(before.radius, from, before.origin)
+
+  claim is_in_band(after, to) or not is_no_farther(after.radius, to, after.origin)
+
+  if after.radius >= thickness and is_no_farther(after.radius - thickness, to, after.origin) {
+    geometry.a_step_adds_a_cell(after.radius - thickness, from, to, after.origin)
+  }
 }
 
 // Whether the ring would be passing this cell now, if there were no rock in the cave.
