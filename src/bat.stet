@@ -1,6 +1,6 @@
 // How the bat flies, and what feeds and tires it.
 import ./cave { Cave, is_unobstructed }
-import ./geometry { Direction, Point, is_no_farther }
+import ./geometry { Direction, Point, is_within_a_step }
 import ./sound { Call }
 
 pub const ticks_per_cell = 4
@@ -47,7 +47,7 @@ pub fn Bat.steer(edit self, way: Direction) {
 // Moves on by one tick.
 pub fn Bat.fly(edit self, cave: Cave) {
   claim @at == old @at or cave.is_open(@at)
-  claim (@at.x - old @at.x).abs() + (@at.y - old @at.y).abs() <= 1
+  claim is_within_a_step(old @at, @at)
 
   @tire(1)
   count_down(edit @ticks_dazed)
@@ -102,13 +102,14 @@ pub spec fn can_call(bat: Bat, call: Call) -> Bool {
 
 // A moth is in reach if it's under the bat's wings, with no rock between them.
 pub fn Bat.can_catch(self, cave: Cave, moth: Point) -> Bool {
-  claim if result { is_under_wing(@at, cave, moth) }
+  claim result == is_under_wing(@at, cave, moth)
 
   moth.squared_distance(@at) <= 5 and cave.has_clear_line(@at, moth)
 }
 
 pub spec fn is_under_wing(bat: Point, cave: Cave, moth: Point) -> Bool {
-  is_no_farther(3, bat, moth) and is_unobstructed(cave, bat, moth)
+  (dx, dy) = (moth.x - bat.x, moth.y - bat.y)
+  dx * dx + dy * dy <= 5 and is_unobstructed(cave, bat, moth)
 }
 
 pub fn Bat.eat(edit self) { @energy = min(@energy + moth_energy, full_energy) }

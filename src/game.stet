@@ -3,9 +3,9 @@ import random { Rng }
 import ./bat { Bat, Energy, can_call, is_under_wing }
 import ./cave { Cave }
 import ./echo { Echo, Glimmers, is_part_of, is_touching, is_true_now }
-import ./geometry { Direction, Point }
+import ./geometry { Direction, Point, is_within_a_step }
 import ./level { Level }
-import ./moth { Moth, has_carried_on, is_loud_at }
+import ./moth { Moth, has_carried_on, is_loud_at, may_fly_to }
 import ./sound { Call, Ring, have_spread }
 
 // The bat roosts until the player's first move or call, and doesn't get hungry there.
@@ -36,6 +36,13 @@ pub type Game {
   claim every method { @cave == old @cave and @exit == old @exit }
   // Only a call starts a ring, and only time changes one.
   claim every method except [call, tick] { @rings == old @rings }
+  // No key moves anything, or changes an echo.
+  claim every pub method except [tick] {
+    @bat.at == old @bat.at
+      and @moths == old @moths
+      and @moths_eaten == old @moths_eaten
+      and identical(@glimmers, old @glimmers)
+  }
 
 // The bat keeps the energy that it arrives with, but never starts with less than a level's route
 // was planned for.
@@ -75,8 +82,14 @@ pub fn Game.call(edit self, call: Call) {
 // Everything moves before the rings are heard, so that an echo shows where things are when the tick
 // ends.
 pub fn Game.tick(edit self, edit rng: Rng) {
+  // Before a flight and after it, nothing happens.
+  claim if old @stage is not :flying { identical(self, Game { ..old self, ticks: @ticks }) }
+
+  // The bat flies no more than a cell, so it can't get through a wall.
+  claim is_within_a_step(old @bat.at, @bat.at)
+
   // Each ring grows by a cell around the place of its call, until it has gone as far as it carries.
-  claim if old @stage is :flying { have_spread(old @rings, @rings) } else { @rings == old @rings }
+  claim if old @stage is :flying { have_spread(old @rings, @rings) }
 
   // A resting moth that no ring frightens stays put, unless it's eaten.
   claim every moth in old @moths {
@@ -85,12 +98,16 @@ pub fn Game.tick(edit self, edit rng: Rng) {
     }
   }
 
-  // A moth flees from where a ring last frightened it, and only settles once it has got away.
+  // Each moth takes its own turn. Then those under the bat's wings are eaten, and the rest remain.
   claim if old @stage is :flying {
-    every moth in @moths {
-      any earlier in old @moths { has_heeded(earlier, moth, @cave, @rings) }
+    any moved: List<Moth> {
+      have_taken_turns(old @moths, moved, @cave, @rings)
+        and @moths == moved.filter(moth => not is_under_wing(@bat.at, @cave, moth.at))
     }
   }
+
+  // No moth appears from nowhere, or goes without being counted as eaten.
+  claim @moths.size + @moths_eaten == old @moths.size + old @moths_eaten
 
   // A cell that a ring is touching shows what's there. Any other echo is an old one, a tick older.
   claim if old @stage is :flying {
@@ -131,8 +148,7 @@ pub fn Game.tick(edit self, edit rng: Rng) {
 }
 
 fn move_moths(edit moths: [Moth], cave: Cave, rings: [Ring], edit rng: Rng) {
-  claim every i in 0..moths.size { has_moved_fairly((old moths)[i], moths[i], cave, rings) }
-  claim every i in 0..moths.size { has_heeded((old moths)[i], moths[i], cave, rings) }
+  claim have_taken_turns(old moths, moths, cave, rings)
 
   for edit moth in moths {
     moth.fly(cave, rings, edit rng)
@@ -140,12 +156,14 @@ fn move_moths(edit moths: [Moth], cave: Cave, rings: [Ring], edit rng: Rng) {
   }
 }
 
-spec fn has_moved_fairly(before: Moth, after: Moth, cave: Cave, rings: [Ring]) -> Bool {
-  is_undisturbed =
-    before.mood is :resting and not rings.any(ring => is_loud_at(ring, cave, before.at))
-  if is_undisturbed { after == before } else { after.at == before.at or cave.is_open(after.at) }
+// The two lists have the same moths in the same order, before and after a tick.
+spec fn have_taken_turns(before: [Moth], after: [Moth], cave: Cave, rings: [Ring]) -> Bool {
+  after.size == before.size and every i in 0..before.size {
+    may_fly_to(before[i], after[i].at, cave, rings) and has_heeded(before[i], after[i], cave, rings)
+  }
 }
 
+// A moth flees from where a ring last frightened it, and only settles once it has got away.
 spec fn has_heeded(before: Moth, after: Moth, cave: Cave, rings: [Ring]) -> Bool {
   if rings.any(ring => is_loud_at(ring, cave, after.at)) {
     after.mood is :fleeing(flight) and flight.spot == after.at
@@ -185,8 +203,8 @@ spec fn has_aged(before: Glimmers, at: Point, heard: Echo) -> Bool {
 
 fn Game.feed(edit self) {
   claim is_part_of(@glimmers, old @glimmers)
-  claim every moth in old @moths { @moths.has(moth) or is_under_wing(@bat.at, @cave, moth.at) }
-  claim every moth in @moths { (old @moths).has(moth) }
+  claim @moths == (old @moths).filter(moth => not is_under_wing(@bat.at, @cave, moth.at))
+  claim @moths.size + @moths_eaten == old @moths.size + old @moths_eaten
 
   for moth in @moths.filter(moth => @bat.can_catch(@cave, moth.at)) {
     @bat.eat()

@@ -1,7 +1,7 @@
 // A moth rests until a ring frightens it, then flutters away and settles somewhere else.
 import random { Rng }
 import ./cave { Cave, has_air_around }
-import ./geometry { Direction, Point, is_no_farther }
+import ./geometry { Direction, Point, is_no_farther, is_within_a_step }
 import ./routes { is_route }
 import ./sound { Call, Ring, has_arrived }
 
@@ -49,9 +49,7 @@ pub spec fn is_loud_at(ring: Ring, cave: Cave, at: Point) -> Bool {
 
 // Moves on by one tick. A moth only goes where a bat has room to follow it.
 pub fn Moth.fly(edit self, cave: Cave, rings: [Ring], edit rng: Rng) {
-  claim if old @mood is :resting { self == old self }
-  claim @at == old @at or has_air_around(cave, @at)
-  claim (@at.x - old @at.x).abs() + (@at.y - old @at.y).abs() <= 1
+  claim may_fly_to(old self, @at, cave, rings)
   claim has_carried_on(old self, self, cave)
 
   if edit @mood is :fleeing(flight) {
@@ -68,6 +66,15 @@ pub fn Moth.fly(edit self, cave: Cave, rings: [Ring], edit rng: Rng) {
       @mood = :resting
     }
   }
+}
+
+// A moth only leaves its cell for a roomy one beside it, while it's fleeing and no ring is passing.
+pub spec fn may_fly_to(moth: Moth, to: Point, cave: Cave, rings: [Ring]) -> Bool {
+  if to == moth.at { return true }
+  moth.mood is :fleeing(_)
+    and is_within_a_step(moth.at, to)
+    and has_air_around(cave, to)
+    and not rings.any(ring => has_arrived(ring, cave, moth.at))
 }
 
 // A resting moth stays as it is. A fleeing one remembers where it was frightened, and doesn't
