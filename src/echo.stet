@@ -63,33 +63,47 @@ pub spec fn is_touching(ring: Ring, cave: Cave, at: Point) -> Bool {
 pub spec fn is_true_now(echo: Echo?, cave: Cave, moths: [Moth], exit: Point, at: Point) -> Bool {
   has_moth = any moth in moths { moth.at == at }
   heard = echo else return cave.is_open(at) and not has_moth and not is_in_exit(at, exit)
-  heard.age == 0 and match heard.thing {
-    :rock => not cave.is_open(at)
+  heard.age == 0 and could_be_at(heard.thing, cave, exit, at) and match heard.thing {
+    :rock => true
     :moth => has_moth
-    :exit => is_in_exit(at, exit) and not has_moth
+    :exit => not has_moth
+  }
+}
+
+// Rock and the exit never move, and a moth is always in the air.
+pub spec fn could_be_at(thing: Thing, cave: Cave, exit: Point, at: Point) -> Bool {
+  match thing {
+    :rock => not cave.is_open(at)
+    :moth => cave.is_open(at)
+    :exit => cave.is_open(at) and is_in_exit(at, exit)
   }
 }
 
 // Ages every echo by a tick, and drops those that have faded away.
 pub fn Glimmers.fade(edit self) {
-  claim every at, echo in @echoes {
-    (old @echoes).get(at) is some(earlier)
-      and echo.thing == earlier.thing
-      and echo.age == earlier.age + 1
-      and echo.age < echo.thing.lifetime
-  }
+  claim every at: Point { has_aged((old @echoes).get(at), @echoes.get(at)) }
 
   @echoes.retain((_, echo) => echo.age + 1 < echo.thing.lifetime)
   for _, edit echo in @echoes { echo.age += 1 }
 }
 
+// A cell keeps its echo, a tick older, until that has lasted for its lifetime. No new one appears.
+pub spec fn has_aged(before: Echo?, after: Echo?) -> Bool {
+  earlier = before else return after is none
+  if earlier.age + 1 >= earlier.thing.lifetime { return after is none }
+  after is some(later) and later.thing == earlier.thing and later.age == earlier.age + 1
+}
+
 // Drops the echo of a moth that was eaten here, so that the bat doesn't turn back for it.
 pub fn Glimmers.forget_moth(edit self, at: Point) {
-  claim is_part_of(self, old self)
+  claim every cell: Point {
+    @echoes.get(cell) == without_moth((old @echoes).get(cell), cell == at)
+  }
 
   if @echoes.get(at)?.thing == some(:moth) { _ = @echoes.swap_remove(at) }
 }
 
-pub spec fn is_part_of(part: Glimmers, whole: Glimmers) -> Bool {
-  every at, heard in part.echoes { whole.echoes.get(at) == some(heard) }
+// What's left of a cell's echo, given whether a moth has just been eaten there.
+pub spec fn without_moth(echo: Echo?, is_eaten: Bool) -> Echo? {
+  if is_eaten and echo?.thing == some(:moth) { none } else { echo }
 }

@@ -2,7 +2,7 @@
 import random { Rng }
 import ./bat { Bat, Energy, can_call, is_under_wing }
 import ./cave { Cave }
-import ./echo { Echo, Glimmers, is_part_of, is_touching, is_true_now }
+import ./echo { Glimmers, could_be_at, has_aged, is_touching, is_true_now, without_moth }
 import ./geometry { Direction, Point, is_within_a_step }
 import ./level { Level }
 import ./moth { Moth, has_carried_on, is_loud_at, may_fly_to }
@@ -32,6 +32,8 @@ pub type Game {
   // Neither the bat nor any moth is ever inside the rock.
   claim @cave.is_open(@bat.at)
   claim every moth in @moths { @cave.is_open(moth.at) }
+  // However old an echo is, it never shows rock as air, air as rock, or the exit where it isn't.
+  claim every at, heard in @glimmers.echoes { could_be_at(heard.thing, @cave, @exit, at) }
   // The cave and its exit never change.
   claim every method { @cave == old @cave and @exit == old @exit }
   // Only a call starts a ring, and only time changes one.
@@ -48,7 +50,7 @@ pub type Game {
 // was planned for.
 pub fn Game.new(level: Level, energy: Energy) -> Game {
   claim result.bat.energy >= bat.starting_energy
-  claim result.rings.is_empty()
+  claim result.rings.is_empty() and result.glimmers.echoes.is_empty()
 
   Game {
     cave: level.plan.cave,
@@ -99,23 +101,23 @@ pub fn Game.tick(edit self, edit rng: Rng) {
   }
 
   // Each moth takes its own turn. Then those under the bat's wings are eaten, and the rest remain.
+  // Where no ring is touching, an echo stays until it fades, unless a moth is eaten there.
   claim if old @stage is :flying {
     any moved: List<Moth> {
       have_taken_turns(old @moths, moved, @cave, @rings)
         and @moths == moved.filter(moth => not is_under_wing(@bat.at, @cave, moth.at))
+        and have_lingered(old @glimmers, self, moved)
     }
   }
 
   // No moth appears from nowhere, or goes without being counted as eaten.
   claim @moths.size + @moths_eaten == old @moths.size + old @moths_eaten
 
-  // A cell that a ring is touching shows what's there. Any other echo is an old one, a tick older.
+  // A cell that a ring is touching shows what's there.
   claim if old @stage is :flying {
     every at: Point {
       if @rings.any(ring => is_touching(ring, @cave, at)) {
         is_true_now(@glimmers.echoes.get(at), @cave, @moths, @exit, at)
-      } else {
-        if @glimmers.echoes.get(at) is some(heard) { has_aged(old @glimmers, at, heard) }
       }
     }
   }
@@ -137,7 +139,6 @@ pub fn Game.tick(edit self, edit rng: Rng) {
   }
 
   @feed()
-  prove every at, heard in @glimmers.echoes { has_aged(old @glimmers, at, heard) }
   record_echoes(edit @glimmers, @rings, @cave, @moths, @exit)
 
   if echo.is_in_exit(@bat.at, @exit) {
@@ -194,19 +195,44 @@ fn record_echoes(edit glimmers: Glimmers, rings: [Ring], cave: Cave, moths: [Mot
   }
 }
 
-spec fn has_aged(before: Glimmers, at: Point, heard: Echo) -> Bool {
-  before.echoes.get(at) is some(earlier)
-    and heard.thing == earlier.thing
-    and heard.age == earlier.age + 1
-    and heard.age < heard.thing.lifetime
+// `moths` includes those that were eaten on this tick.
+spec fn have_lingered(before: Glimmers, game: Game, moths: [Moth]) -> Bool {
+  every at: Point {
+    if not game.rings.any(ring => is_touching(ring, game.cave, at)) {
+      has_aged(
+        without_moth(before.echoes.get(at), is_eaten_at(at, game.bat.at, game.cave, moths)),
+        game.glimmers.echoes.get(at),
+      )
+    }
+  }
+}
+
+spec fn is_eaten_at(at: Point, bat: Point, cave: Cave, moths: [Moth]) -> Bool {
+  is_under_wing(bat, cave, at) and any moth in moths { moth.at == at }
 }
 
 fn Game.feed(edit self) {
-  claim is_part_of(@glimmers, old @glimmers)
+  claim every at: Point {
+    @glimmers.echoes.get(at)
+      == without_moth((old @glimmers).echoes.get(at), is_eaten_at(at, @bat.at, @cave, old @moths))
+  }
+
   claim @moths == (old @moths).filter(moth => not is_under_wing(@bat.at, @cave, moth.at))
   claim @moths.size + @moths_eaten == old @moths.size + old @moths_eaten
 
-  for moth in @moths.filter(moth => @bat.can_catch(@cave, moth.at)) {
+  caught = @moths.filter(moth => @bat.can_catch(@cave, moth.at))
+  prove caught.size == @moths.count(moth => is_under_wing(@bat.at, @cave, moth.at))
+  prove @moths.size
+    == caught.size + @moths.count(moth => not is_under_wing(@bat.at, @cave, moth.at))
+  for done, moth in caught {
+    invariant @moths_eaten == old @moths_eaten + done
+    invariant every at: Point {
+      @glimmers.echoes.get(at)
+        == without_moth((old @glimmers).echoes.get(at), any eaten in caught[..done] {
+          eaten.at == at
+        })
+    }
+
     @bat.eat()
     @moths_eaten += 1
     @glimmers.forget_moth(moth.at)
@@ -214,4 +240,5 @@ fn Game.feed(edit self) {
   }
 
   @moths.retain(moth => not @bat.can_catch(@cave, moth.at))
+  prove @moths.size == (old @moths).count(moth => not is_under_wing(@bat.at, @cave, moth.at))
 }
