@@ -101,11 +101,13 @@ pub spec fn can_call(bat: Bat, call: Call) -> Bool {
 }
 
 // A moth is in reach if it's under the bat's wings, with no rock between them.
-pub fn Bat.can_catch(self, cave: Cave, moth: Point) -> Bool {
-  claim result == is_under_wing(@at, cave, moth)
+pub fn can_catch_from(bat: Point, cave: Cave, moth: Point) -> Bool {
+  claim result == is_under_wing(bat, cave, moth)
 
-  moth.squared_distance(@at) <= 5 and cave.has_clear_line(@at, moth)
+  moth.squared_distance(bat) <= 5 and cave.has_clear_line(bat, moth)
 }
+
+pub fn Bat.can_catch(self, cave: Cave, moth: Point) -> Bool { can_catch_from(@at, cave, moth) }
 
 pub spec fn is_under_wing(bat: Point, cave: Cave, moth: Point) -> Bool {
   (dx, dy) = (moth.x - bat.x, moth.y - bat.y)

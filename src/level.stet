@@ -71,7 +71,7 @@ fn take_detour(edit route: List<Point>, cave: Cave, from: Point, edit rng: Rng) 
 }
 
 // Whether the route leads from the start to the exit, a step at a time and never brushing rock, and
-// passes over enough moths to keep the bat alive. It takes nothing about the digging on trust.
+// passes near enough moths to keep the bat alive. It takes nothing about the digging on trust.
 pub fn can_be_finished(plan: Plan) -> Bool {
   claim if result {
     plan.cave.is_open(plan.start) and every at in plan.moths { plan.cave.is_open(at) }
@@ -80,16 +80,17 @@ pub fn can_be_finished(plan: Plan) -> Bool {
   if plan.route.first() != some(plan.start) or plan.route.last() != some(plan.exit) { return false }
   if not plan.route.all(at => plan.cave.is_roomy(at)) { return false }
   if not plan.moths.all(at => plan.cave.is_roomy(at)) { return false }
+  if plan.moths.any(moth => bat.can_catch_from(plan.start, plan.cave, moth)) { return false }
 
-  var uneaten = Set.of(plan.moths), energy = bat.starting_energy
+  // A bat can't save a moth for later. It eats each one as soon as it's in reach, hungry or not.
+  var uneaten = copy plan.moths, energy = bat.starting_energy
   for step in 1..plan.route.size {
     at = plan.route[step]
     energy -= energy_per_step
     if energy <= 0 or at.squared_distance(plan.route[step - 1]) != 1 { return false }
-    if uneaten.has(at) {
-      _ = uneaten.swap_remove(at)
-      energy = min(energy + bat.moth_energy, bat.full_energy)
-    }
+    count_before = uneaten.size
+    uneaten.retain(moth => not bat.can_catch_from(at, plan.cave, moth))
+    energy = min(energy + (count_before - uneaten.size) * bat.moth_energy, bat.full_energy)
   }
 
   true
