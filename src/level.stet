@@ -1,10 +1,10 @@
 // A cave that's ready to play: with a start, an exit, moths, and a route that shows it can be done.
 import random { Rng }
-import ./bat
-import ./cave { Cave }
+import ./bat { is_under_wing }
+import ./cave { Cave, has_air_around }
 import ./digging { Depth }
 import ./geometry { Direction, Point }
-import ./routes
+import ./routes { is_route }
 
 // The route has to work for a bat that dawdles, and uses twice the energy that it needs to.
 const energy_per_step = 2 * bat.ticks_per_cell
@@ -23,7 +23,7 @@ const clearance = 7
 pub data Plan { cave: Cave, start: Point, exit: Point, moths: List<Point>, route: List<Point> }
 
 pub type Level { pub readonly plan: Plan }
-  claim can_be_finished(@plan)
+  claim is_winnable(@plan)
 
 // Makes a level of this size in cells, or of the smallest size if that's larger.
 pub fn Level.new(width: Size, height: Size, depth: Depth, edit rng: Rng) -> Level {
@@ -73,10 +73,9 @@ fn take_detour(edit route: List<Point>, cave: Cave, from: Point, edit rng: Rng) 
 // Whether the route leads from the start to the exit, a step at a time and never brushing rock, and
 // passes near enough moths to keep the bat alive. It takes nothing about the digging on trust.
 pub fn can_be_finished(plan: Plan) -> Bool {
-  claim if result {
-    plan.cave.is_open(plan.start) and every at in plan.moths { plan.cave.is_open(at) }
-  }
+  claim result == is_winnable(plan)
 
+  if plan.start == plan.exit { return false }
   if plan.route.first() != some(plan.start) or plan.route.last() != some(plan.exit) { return false }
   if not plan.route.all(at => plan.cave.is_roomy(at)) { return false }
   if not plan.moths.all(at => plan.cave.is_roomy(at)) { return false }
@@ -85,13 +84,45 @@ pub fn can_be_finished(plan: Plan) -> Bool {
   // A bat can't save a moth for later. It eats each one as soon as it's in reach, hungry or not.
   var uneaten = copy plan.moths, energy = bat.starting_energy
   for step in 1..plan.route.size {
+    invariant uneaten == moths_left(plan, step - 1) and energy == energy_left(plan, step - 1)
+    invariant every i in 1..step { energy_left(plan, i - 1) > energy_per_step }
+    invariant every i in 1..step {
+      any way in Direction.all { plan.route[i] == plan.route[i - 1].step(way) }
+    }
+
     at = plan.route[step]
     energy -= energy_per_step
-    if energy <= 0 or at.squared_distance(plan.route[step - 1]) != 1 { return false }
+    if energy <= 0 { return false }
+    if not Direction.all.any(way => at == plan.route[step - 1].step(way)) { return false }
     count_before = uneaten.size
     uneaten.retain(moth => not bat.can_catch_from(at, plan.cave, moth))
     energy = min(energy + (count_before - uneaten.size) * bat.moth_energy, bat.full_energy)
   }
 
   true
+}
+
+// The route leads to the exit with room to fly, and the bat has more than enough energy for each
+// step. Every moth is where a bat has room too, and none is in reach before the flight begins.
+pub spec fn is_winnable(plan: Plan) -> Bool {
+  has_air_around(plan.cave, plan.start)
+    and plan.start != plan.exit
+    and is_route(plan.cave, plan.start, plan.route)
+    and plan.route[plan.route.size - 1] == plan.exit
+    and (every moth in plan.moths { has_air_around(plan.cave, moth) })
+    and (every moth in plan.moths { not is_under_wing(plan.start, plan.cave, moth) })
+    and every step in 1..plan.route.size { energy_left(plan, step - 1) > energy_per_step }
+}
+
+// The moths that a silent bat hasn't caught, after this many steps of the route.
+pub spec fn moths_left(plan: Plan, steps: Int) -> [Point] {
+  if steps <= 0 or steps >= plan.route.size { return plan.moths }
+  moths_left(plan, steps - 1).filter(moth => not is_under_wing(plan.route[steps], plan.cave, moth))
+}
+
+// Its energy by then, if it began with the least that a bat can, and has flown at half speed.
+pub spec fn energy_left(plan: Plan, steps: Int) -> Int {
+  if steps <= 0 { return bat.starting_energy }
+  meals = moths_left(plan, steps - 1).size - moths_left(plan, steps).size
+  min(energy_left(plan, steps - 1) - energy_per_step + meals * bat.moth_energy, bat.full_energy)
 }
