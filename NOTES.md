@@ -18,6 +18,8 @@
 ## Other rules
 - A cave is dug to fit the terminal as it is when the cave begins, but is at least 48 columns by 20
   rows. If the terminal is or becomes smaller than the cave, the view scrolls with the bat.
+- A cave that can't be finished is never played, and another is dug in its place. If ten in a row
+  fail, the bat gets a bare hall of the smallest size.
 - There's no last cave. The caves go on until the bat starves, and tighten by less each time, toward
   tunnels that the bat's wings just fit through.
 - The bat doesn't get hungry in a new cave until its first move or call. Hovering then tires it as

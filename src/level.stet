@@ -3,7 +3,7 @@ import random { Rng }
 import ./bat { is_under_wing }
 import ./cave { Cave, has_air_around }
 import ./digging { Depth }
-import ./geometry { Direction, Point }
+import ./geometry { Direction, Point, cells_between }
 import ./routes { is_route }
 
 // The route has to work for a bat that dawdles, and uses twice the energy that it needs to.
@@ -19,6 +19,9 @@ const cells_per_spare_moth = 200
 // Moths keep this far from the start and the exit. One inside the exit couldn't be eaten.
 const clearance = 7
 
+// A cave that can't be finished is thrown away, and another is dug, up to this many in all.
+const max_drafts = 10
+
 // `route` lists each cell of one flight from the start to the exit. The player never sees it.
 pub data Plan { cave: Cave, start: Point, exit: Point, moths: List<Point>, route: List<Point> }
 
@@ -27,12 +30,43 @@ pub type Level { pub readonly plan: Plan }
 
 // Makes a level of this size in cells, or of the smallest size if that's larger.
 pub fn Level.new(width: Size, height: Size, depth: Depth, edit rng: Rng) -> Level {
+  first_sound_draft(() => draft(width, height, depth, edit rng))
+}
+
+// A bad draft mustn't panic. That would undo the key press, generator and all, so each later press
+// would dig the same cave again, and the player could never go on.
+fn first_sound_draft(next_draft: fn() -> Plan?) -> Level {
+  for _ in 0..max_drafts {
+    if next_draft() is some(plan) and Level.of(plan) is some(level) { return level }
+  }
+
+  last_resort
+}
+
+fn Level.of(take plan: Plan) -> Level? {
+  claim (result is not none) == is_winnable(plan)
+
+  if can_be_finished(plan) { Level { plan } } else { none }
+}
+
+// This is checked as the program is built.
+const last_resort: Level = Level.of(bare_hall()) else panic("a bare hall can be crossed")
+
+fn bare_hall() -> Plan {
+  (width, height) = (digging.min_width, digging.min_height)
+  var cave = Cave.solid(width, height)
+  for at in cells_between(Point { x: 0, y: 0 }, Point { x: width, y: height }) { cave.dig(at) }
+  (start, exit) = (Point { x: 4, y: height / 2 }, Point { x: width - 5, y: height / 2 })
+  Plan { cave, start, exit, moths: [], route: cells_between(start, exit) }
+}
+
+// Digs a cave and plans a flight through it. Returns none if there's no room for an exit.
+fn draft(width: Size, height: Size, depth: Depth, edit rng: Rng) -> Plan? {
   (cave, start) =
     digging.dig(max(width, digging.min_width), max(height, digging.min_height), depth, edit rng)
   came_from = routes.explore(cave, start, _ => false)
   reachable = came_from.keys()
-  exit = reachable.last_where(at => at.square(1).all(near => cave.is_roomy(near)))
-    else panic("every chamber has room for an exit")
+  exit = try reachable.last_where(at => at.square(1).all(near => cave.is_roomy(near)))
 
   var moths = List<Point>(), route = List<Point>()
   for distance, at in routes.shortest_path(came_from, exit) {
@@ -47,9 +81,7 @@ pub fn Level.new(width: Size, height: Size, depth: Depth, edit rng: Rng) -> Leve
   spare_moths = perches.size / cells_per_spare_moth / depth.isqrt()
   for perch in rng.sample(perches, spare_moths) { moths.push_unique(perch) }
 
-  plan = Plan { cave, start, exit, moths, route }
-  if not can_be_finished(plan) { panic("a cave was dug that can't be finished") }
-  Level { plan }
+  Plan { cave, start, exit, moths, route }
 }
 
 // Adds a short trip out from `from` and back to the route, and returns the cell where it turns.

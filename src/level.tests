@@ -3,9 +3,12 @@ import ./sketch { room }
 
 type Extent = Int where 0 <= it <= 130
 
+// Expects the first draft to be played, since a later one would hide a fault in the digging.
 fn plan_of(width: Size, height: Size, depth: Depth, seed: Int) -> Plan {
-  var rng = random.new(seed)
-  Level.new(width, height, depth, edit rng).plan
+  var rng = random.new(seed), same_rng = random.new(seed)
+  plan = Level.new(width, height, depth, edit rng).plan
+  expect draft(width, height, depth, edit same_rng) == some(plan)
+  plan
 }
 
 test "a level of any size has a far exit, and moths that can all be reached" (
@@ -85,4 +88,15 @@ test "the check doesn't count moths that the bat's wings caught earlier, on a fu
   }
 
   expect not can_be_finished(plan)
+}
+
+test "a draft that has no exit or can't be finished is thrown away, and the next is played" {
+  var drafts: List<Plan?> = [none, corridor(94, []), corridor(20, []), corridor(30, [])]
+  expect first_sound_draft(() => drafts.remove(0)).plan == corridor(20, [])
+  expect drafts.size == 1
+}
+
+test "if every draft is bad, the bat still gets a cave" {
+  plan = first_sound_draft(() => corridor(94, [])).plan
+  expect plan == bare_hall() and can_be_finished(plan)
 }
