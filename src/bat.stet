@@ -29,7 +29,7 @@ pub type Bat {
   // It hovers when this is none.
   pub readonly heading: Direction? = none,
   pub readonly ticks_dazed: Size = 0,
-  ticks_in_cell: Size = 0,
+  pub readonly ticks_in_cell: Size = 0,
   // Whether it has moved since it last hit rock. If not, a bump is harmless, or else a key that's
   // held against a wall would starve it in a moment.
   has_momentum: Bool = false,
@@ -48,6 +48,8 @@ pub fn Bat.steer(edit self, way: Direction) {
 pub fn Bat.fly(edit self, cave: Cave) {
   claim @at == old @at or cave.is_open(@at)
   claim is_within_a_step(old @at, @at)
+  claim has_kept_course(old self, self, cave)
+  claim @energy == energy_after_tick(old self, cave)
 
   @tire(1)
   count_down(edit @ticks_dazed)
@@ -64,6 +66,34 @@ pub fn Bat.fly(edit self, cave: Cave) {
   } else {
     @crash()
   }
+}
+
+// A bat hovers, or else flies on by a cell every few ticks until rock stops it.
+pub spec fn has_kept_course(before: Bat, after: Bat, cave: Cave) -> Bool {
+  if is_crashing(before, cave) { return after.at == before.at and after.heading is none }
+  after.heading == before.heading
+    and if before.heading is some(way) {
+      after.ticks_in_cell == (before.ticks_in_cell + 1) % ticks_per_cell
+        and after.at == if after.ticks_in_cell == 0 { before.at.step(way) } else { before.at }
+    } else {
+      after.ticks_in_cell == before.ticks_in_cell and after.at == before.at
+    }
+}
+
+spec fn is_crashing(bat: Bat, cave: Cave) -> Bool {
+  bat.heading is some(way)
+    and (bat.ticks_in_cell + 1) % ticks_per_cell == 0
+    and not cave.is_open(bat.at.step(way))
+}
+
+// This is before any meal.
+pub spec fn energy_after_tick(bat: Bat, cave: Cave) -> Int {
+  hurt = if is_crashing(bat, cave) and bat.has_momentum { crash_energy } else { 0 }
+  max(bat.energy - 1 - hurt, 0)
+}
+
+pub spec fn energy_after_meals(energy: Int, meals: Int) -> Int {
+  min(energy + meals * moth_energy, full_energy)
 }
 
 fn count_down(edit ticks: Size) {

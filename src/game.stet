@@ -1,6 +1,8 @@
 // One bat's flight through one cave, a tick at a time.
 import random { Rng }
-import ./bat { Bat, Energy, can_call, is_under_wing }
+import ./bat {
+  Bat, Energy, can_call, energy_after_meals, energy_after_tick, has_kept_course, is_under_wing,
+}
 import ./cave { Cave }
 import ./echo { Glimmers, could_be_at, has_aged, is_touching, is_true_now, without_moth }
 import ./geometry { Direction, Point, is_within_a_step }
@@ -89,6 +91,22 @@ pub fn Game.tick(edit self, edit rng: Rng) {
 
   // The bat flies no more than a cell, so it can't get through a wall.
   claim is_within_a_step(old @bat.at, @bat.at)
+
+  // The bat flies as it was steered. Only time and crashes tire it, and each moth feeds it.
+  claim if old @stage is :flying {
+    has_kept_course(old @bat, @bat, @cave)
+      and @bat.energy
+        == energy_after_meals(energy_after_tick(old @bat, @cave), @moths_eaten - old @moths_eaten)
+  }
+
+  // The flight ends at the exit, or else when the energy has run out, and at no other time.
+  claim if old @stage is :flying {
+    if echo.is_in_exit(@bat.at, @exit) {
+      @stage is :escaped
+    } else {
+      @stage == if @bat.energy == 0 { :starved } else { :flying }
+    }
+  }
 
   // Each ring grows by a cell around the place of its call, until it has gone as far as it carries.
   claim if old @stage is :flying { have_spread(old @rings, @rings) }
@@ -219,6 +237,7 @@ fn Game.feed(edit self) {
 
   claim @moths == (old @moths).filter(moth => not is_under_wing(@bat.at, @cave, moth.at))
   claim @moths.size + @moths_eaten == old @moths.size + old @moths_eaten
+  claim @bat.energy == energy_after_meals(old @bat.energy, @moths_eaten - old @moths_eaten)
 
   caught = @moths.filter(moth => @bat.can_catch(@cave, moth.at))
   prove caught.size == @moths.count(moth => is_under_wing(@bat.at, @cave, moth.at))
@@ -226,6 +245,7 @@ fn Game.feed(edit self) {
     == caught.size + @moths.count(moth => not is_under_wing(@bat.at, @cave, moth.at))
   for done, moth in caught {
     invariant @moths_eaten == old @moths_eaten + done
+    invariant @bat.energy == energy_after_meals(old @bat.energy, done)
     invariant every at: Point {
       @glimmers.echoes.get(at)
         == without_moth((old @glimmers).echoes.get(at), any eaten in caught[..done] {
