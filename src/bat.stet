@@ -44,6 +44,11 @@ pub fn Bat.steer(edit self, way: Direction) {
   @heading = if @heading == some(way.opposite()) { none } else { some(way) }
 }
 
+pub spec fn has_turned(before: Bat, after: Bat, way: Direction) -> Bool {
+  is_backward = before.heading is some(was) and was.dx == -way.dx and was.dy == -way.dy
+  after == Bat { ..before, heading: if is_backward { none } else { some(way) } }
+}
+
 // Moves on by one tick.
 pub fn Bat.fly(edit self, cave: Cave) {
   claim @at == old @at or cave.is_open(@at)

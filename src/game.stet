@@ -1,7 +1,8 @@
 // One bat's flight through one cave, a tick at a time.
 import random { Rng }
 import ./bat {
-  Bat, Energy, can_call, energy_after_meals, energy_after_tick, has_kept_course, is_under_wing,
+  Bat, Energy, can_call, energy_after_meals, energy_after_tick, has_kept_course, has_turned,
+  is_under_wing,
 }
 import ./cave { Cave }
 import ./echo { Glimmers, could_be_at, has_aged, is_touching, is_true_now, without_moth }
@@ -65,6 +66,12 @@ pub fn Game.new(level: Level, energy: Energy) -> Game {
 pub fn Game.is_over(self) -> Bool { @stage is :escaped | :starved }
 
 pub fn Game.steer(edit self, way: Direction) {
+  claim if (old self).is_over() {
+    identical(self, old self)
+  } else {
+    @stage is :flying and has_turned(old @bat, @bat, way)
+  }
+
   if @is_over() { return }
   @stage = :flying
   @bat.steer(way)
