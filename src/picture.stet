@@ -52,9 +52,12 @@ fn Picture.place_of(self, at: Point) -> (Int, Int) {
   (at.x - @corner.x, (at.y - @corner.y).floor_div(2))
 }
 
+fn Picture.is_upper(self, at: Point) -> Bool { (at.y - @corner.y).floor_mod(2) == 0 }
+
 fn Picture.paint(edit self, at: Point, light: Light) {
+  is_upper = @is_upper(at)
   edit tile = @tiles.get_or_insert(@place_of(at), Tile {})
-  if (at.y - @corner.y).floor_mod(2) == 0 { tile.upper = light } else { tile.lower = light }
+  if is_upper { tile.upper = light } else { tile.lower = light }
   tile.mark = none
 }
 
@@ -75,10 +78,10 @@ pub fn draw(edit frame: Frame, game: Game, shading: Shading) {
   } else {
     picture.add_rings(game, shading)
     picture.add_echoes(game, shading)
-    picture.add_crumbs(game)
+    picture.add_crumbs(game, shading)
   }
 
-  picture.add_bat(game)
+  picture.add_bat(game, shading)
 
   blacken(edit frame)
   for (column, row), tile in picture.tiles { tile.put(edit frame, column, row, shading) }
@@ -182,25 +185,38 @@ fn Picture.add_whole_cave(edit self, game: Game, shading: Shading) {
   for moth in game.moths { @mark(moth.at, moth_mark, moth_light) }
 }
 
-fn Picture.add_crumbs(edit self, game: Game) {
+// Paints a wing or a crumb, unless that would hide an echo or change its color. A moth's echo takes
+// up a whole character, and with few colors, so does any other.
+fn Picture.add_trimming(edit self, at: Point, light: Light, game: Game, shading: Shading) {
+  if game.glimmers.echoes.has(at) { return }
+  other_half = at.step(if @is_upper(at) { :down } else { :up })
+  if game.glimmers.echoes.get(other_half) is some(heard)
+      and (heard.thing is :moth or shading is :coarse) {
+    return
+  }
+
+  @paint(at, light)
+}
+
+fn Picture.add_crumbs(edit self, game: Game, shading: Shading) {
   for crumbs in game.crumbs {
     spread = 1 + crumbs.age / 4
     for way in Direction.all {
       at = crumbs.at.offset(spread * (way.dx + way.dy), spread * (way.dy - way.dx))
-      if not game.glimmers.echoes.has(at) { @paint(at, moth_light.dimmed(100 - 25 * spread)) }
+      @add_trimming(at, moth_light.dimmed(100 - 25 * spread), game, shading)
     }
   }
 }
 
-fn Picture.add_bat(edit self, game: Game) {
+fn Picture.add_bat(edit self, game: Game, shading: Shading) {
   is_hurt = game.bat.ticks_dazed > 0
   lift = if game.stage is :flying { [-1, 0, 1, 0][game.ticks / 3 % 4] } else { -1 }
   for side in [-1, 1] {
     wing = game.bat.at.offset(side, lift)
-    if not game.glimmers.echoes.has(wing) {
-      @paint(wing, if is_hurt { hurt_light } else { wing_light })
-    }
+    @add_trimming(wing, if is_hurt { hurt_light } else { wing_light }, game, shading)
   }
 
+  // With few colors, a character has only one, and that has to be the bat's.
+  if shading is :coarse { @tiles[@place_of(game.bat.at)] = Tile {} }
   @paint(game.bat.at, if is_hurt { hurt_light } else { bat_light })
 }

@@ -1,5 +1,7 @@
 import random
+import ./echo { Thing }
 import ./level { Level }
+import ./sound { Call }
 
 fn new_game(seed: Int = 7) -> Game {
   var rng = random.new(seed)
@@ -101,4 +103,201 @@ test "when the bat starves, the whole cave is shown" {
   lines = drawn(game, shading: :coarse).text().lines().map(line => line.char_list())
   expect game.moths.all(moth => lines[moth.at.y / 2][moth.at.x] == 'ж')
   expect lines[game.exit.y / 2][game.exit.x] == '▒' and lines[0][79] != ' '
+}
+
+// One character of a drawn frame.
+data Glyph { char: Char, color: Light, background: Light }
+
+fn glyphs(frame: Frame) -> List<List<Glyph>> {
+  frame.runs().map(row => row.flat_map(run => {
+    :rgb(r, g, b) = run.style.color else panic("it has the terminal's own color")
+    :rgb(red, green, blue) = run.style.background else panic("it has the terminal's own background")
+    color = Light { red: r, green: g, blue: b }
+    run.text.char_list().map(char => Glyph { char, color, background: Light { red, green, blue } })
+  }))
+}
+
+// The light in its upper half, or its lower. A mark has no halves.
+fn Glyph.half(self, is_upper: Bool) -> Light? {
+  match @char {
+    ' ' => @background
+    '█' => @color
+    '▀' => if is_upper { @color } else { @background }
+    '▄' => if is_upper { @background } else { @color }
+    else => none
+  }
+}
+
+// The light of the echo in this cell, if that's of this thing.
+fn echo_light(game: Game, at: Point, thing: Thing) -> Light? {
+  heard = try game.glimmers.echoes.get(at)
+  if heard.thing != thing { return none }
+  match thing {
+    :rock => glimmer(rock_light.dimmed(grain(at)), heard)
+    :moth => glimmer(moth_light, heard)
+    :exit => glimmer(exit_light, heard)
+  }
+}
+
+fn has_echo(game: Game, at: Point, thing: Thing) -> Bool { echo_light(game, at, thing) is not none }
+
+fn has_ring(game: Game, at: Point) -> Bool { game.rings.any(ring => ring.reaches(game.cave, at)) }
+
+// Whether this is the light of a wing that's beside the bat, or of a crumb of what it just ate.
+fn is_trimming(game: Game, at: Point, light: Light) -> Bool {
+  is_wing = (at.x - game.bat.at.x).abs() == 1 and (at.y - game.bat.at.y).abs() <= 1
+  is_crumb = game.crumbs.any(crumbs => {
+    gap = (at.x - crumbs.at.x).abs()
+    1 <= gap <= 3 and (at.y - crumbs.at.y).abs() == gap
+  })
+
+  (is_wing and light == if game.bat.ticks_dazed > 0 { hurt_light } else { wing_light })
+    or (is_crumb and light.red > light.green > light.blue)
+}
+
+// Whether a cell that has half a character to itself is drawn as what the bat knows to be there.
+fn is_right_light(game: Game, at: Point, light: Light, shading: Shading) -> Bool {
+  if at == game.bat.at {
+    light == if game.bat.ticks_dazed > 0 { hurt_light } else { bat_light }
+  } else if echo_light(game, at, :rock) is some(rock) {
+    light == rock
+  } else if echo_light(game, at, :exit) is some(exit) {
+    light == exit.dimmed(25 + 15 * at.squared_distance(game.exit))
+  } else if is_trimming(game, at, light) {
+    true
+  } else if shading is :smooth and has_ring(game, at) {
+    2 * Int(light.red) < light.blue and light.green <= light.blue
+  } else {
+    light == black
+  }
+}
+
+// Whether a character is right for its two cells. Only a mark or the bat may hide one of them.
+fn is_right_glyph(game: Game, cells: [Point], glyph: Glyph, shading: Shading) -> Bool {
+  has_bat = cells.has(game.bat.at)
+  if not has_bat and cells.any(at => has_echo(game, at, :moth)) {
+    return glyph.char == 'ж' and cells.any(at => echo_light(game, at, :moth) == some(glyph.color))
+  }
+
+  if shading is :coarse and not has_bat {
+    match glyph.char {
+      '▒' => return cells.any(at => echo_light(game, at, :exit) == some(glyph.color))
+      '·' => return cells.any(at => has_ring(game, at))
+        and not cells.any(at => game.glimmers.echoes.has(at))
+      // It has only one color, so its two cells have to be alike.
+      '█' => return is_right_light(game, cells[0], glyph.color, shading)
+        and if has_echo(game, cells[0], :rock) {
+          has_echo(game, cells[1], :rock)
+        } else {
+          not game.glimmers.echoes.has(cells[1])
+            and [wing_light, hurt_light, moth_light].any(
+              light => is_trimming(game, cells[1], light)
+            )
+        }
+      else => {}
+    }
+  }
+
+  cells.all(at => {
+    light = glyph.half(at == cells[0]) else return false
+    may_be_hidden = at != game.bat.at
+      and if shading is :coarse {
+        has_bat or (has_echo(game, at, :exit) and cells.any(other => has_echo(game, other, :rock)))
+      } else {
+        has_bat and has_echo(game, at, :moth)
+      }
+
+    is_right_light(game, at, light, shading) or (may_be_hidden and light == black)
+  })
+}
+
+// Returns the cave's cell that's at the top left of the screen.
+fn expect_true_screen(game: Game, size: (Int, Int), shading: Shading) -> Point {
+  corner = Point {
+    x: first_shown(game.cave.width, size.0, game.bat.at.x),
+    y: first_shown(game.cave.height, 2 * size.1, game.bat.at.y),
+  }
+
+  screen = glyphs(drawn(game, size, shading))
+  for row in 0..size.1 {
+    for column in 0..size.0 {
+      upper = corner.offset(column, 2 * row)
+      glyph = screen[row][column]
+      if not is_right_glyph(game, [upper, upper.step(:down)], glyph, shading) {
+        panic("{glyph} is wrong at {upper}, with the bat at {game.bat.at} on tick {game.ticks}")
+      }
+    }
+  }
+
+  corner
+}
+
+// What a flight has put on the screen, so that a test can tell that it tried enough.
+data Tour { corners: Set<Point>, things: Set<Thing>, moths_eaten: Int }
+
+// Flies a level's route, calling at random, and looks at the whole screen on every tick. With
+// `straying`, it soon leaves the route and hits the walls.
+fn tour(seed: Int, size: (Int, Int), shading: Shading, straying: F64) -> Tour {
+  var rng = random.new(seed)
+  level = Level.new(48, 40, 1 + rng.below(9), edit rng)
+  route = level.plan.route
+  var game = Game.new(level, 1200), corners = Set<Point>(), things = Set<Thing>()
+  corners.add(expect_true_screen(game, size, shading))
+  for step in 1..route.size {
+    planned = Direction.all.first_where(way => route[step - 1].step(way) == route[step])
+      else panic("it jumps")
+    way = if rng.chance(straying) { Direction.up } else { planned }
+    while game.bat.heading != some(way) { game.steer(way) }
+    if rng.chance(0.3) {
+      game.call(if rng.chance(0.15) { Call.cry } else { Call.click })
+    }
+
+    for _ in 0..4 {
+      game.tick(edit rng)
+      if game.is_over() {
+        return Tour { corners, things, moths_eaten: game.moths_eaten }
+      }
+
+      corners.add(expect_true_screen(game, size, shading))
+      for _, heard in game.glimmers.echoes { things.add(heard.thing) }
+    }
+  }
+
+  Tour { corners, things, moths_eaten: game.moths_eaten }
+}
+
+test "as the bat flies, eats and scrolls the view, every cell is drawn as what was heard there" {
+  shading = each(Shading.all)
+  tours = [1, 2, 3, 4].map(seed => tour(seed, (25, 9), shading, 0.0))
+  expect tours.all(flown => flown.corners.size > 10) and tours.any(flown => flown.things.size == 3)
+  expect tours.sum(flown => flown.moths_eaten) >= 2
+}
+
+type Columns = Int where 1 <= it <= 54
+type Rows = Int where 1 <= it <= 23
+
+test "on any screen, a bat that strays and crashes sees just what was heard" (
+  seed: Int,
+  size: (Columns, Rows),
+  shading: Shading,
+) {
+  _ = tour(seed, size, shading, 0.3)
+}
+
+test "with few colors, a bat that's just under the rock isn't drawn as rock" {
+  var seen = 0
+  for seed in 0..8 {
+    var game = new_game(seed)
+    game.steer(:up)
+    run(edit game, 160)
+    game.call(:click)
+    run(edit game, 20)
+    at = game.bat.at
+    if at.y % 2 == 1 and has_echo(game, at.step(:up), :rock) {
+      seen += 1
+      expect glyphs(drawn(game, shading: :coarse))[at.y / 2][at.x].half(false) == some(bat_light)
+    }
+  }
+
+  expect seen > 0
 }
