@@ -37,6 +37,8 @@ pub type Game {
   claim every moth in @moths { @cave.is_open(moth.at) }
   // However old an echo is, it never shows rock as air, air as rock, or the exit where it isn't.
   claim every at, heard in @glimmers.echoes { could_be_at(heard.thing, @cave, @exit, at) }
+  // Crumbs last only for a moment.
+  claim every crumbs in @crumbs { crumbs.age < crumb_ticks }
   // The cave and its exit never change.
   claim every method { @cave == old @cave and @exit == old @exit }
   // Only a call starts a ring, and only time changes one.
@@ -47,13 +49,14 @@ pub type Game {
       and @moths == old @moths
       and @moths_eaten == old @moths_eaten
       and identical(@glimmers, old @glimmers)
+      and @crumbs == old @crumbs
   }
 
 // The bat keeps the energy that it arrives with, but never starts with less than a level's route
 // was planned for.
 pub fn Game.new(level: Level, energy: Energy) -> Game {
   claim result.bat.energy >= bat.starting_energy
-  claim result.rings.is_empty() and result.glimmers.echoes.is_empty()
+  claim result.rings.is_empty() and result.glimmers.echoes.is_empty() and result.crumbs.is_empty()
 
   Game {
     cave: level.plan.cave,
@@ -127,11 +130,13 @@ pub fn Game.tick(edit self, edit rng: Rng) {
 
   // Each moth takes its own turn. Then those under the bat's wings are eaten, and the rest remain.
   // Where no ring is touching, an echo stays until it fades, unless a moth is eaten there.
+  // Only a meal leaves crumbs.
   claim if old @stage is :flying {
     any moved: List<Moth> {
       have_taken_turns(old @moths, moved, @cave, @rings)
         and @moths == moved.filter(moth => not is_under_wing(@bat.at, @cave, moth.at))
         and have_lingered(old @glimmers, self, moved)
+        and has_crumbs_of_meals(old @crumbs, self, moved)
     }
   }
 
@@ -232,6 +237,13 @@ spec fn have_lingered(before: Glimmers, game: Game, moths: [Moth]) -> Bool {
   }
 }
 
+spec fn has_crumbs_of_meals(before: [Crumbs], game: Game, moths: [Moth]) -> Bool {
+  every crumbs in game.crumbs {
+    is_eaten_at(crumbs.at, game.bat.at, game.cave, moths)
+      or any earlier in before { crumbs.at == earlier.at and crumbs.age == earlier.age + 1 }
+  }
+}
+
 spec fn is_eaten_at(at: Point, bat: Point, cave: Cave, moths: [Moth]) -> Bool {
   is_under_wing(bat, cave, at) and any moth in moths { moth.at == at }
 }
@@ -245,6 +257,9 @@ fn Game.feed(edit self) {
   claim @moths == (old @moths).filter(moth => not is_under_wing(@bat.at, @cave, moth.at))
   claim @moths.size + @moths_eaten == old @moths.size + old @moths_eaten
   claim @bat.energy == energy_after_meals(old @bat.energy, @moths_eaten - old @moths_eaten)
+  claim every crumbs in @crumbs {
+    (old @crumbs).has(crumbs) or is_eaten_at(crumbs.at, @bat.at, @cave, old @moths)
+  }
 
   caught = @moths.filter(moth => @bat.can_catch(@cave, moth.at))
   prove caught.size == @moths.count(moth => is_under_wing(@bat.at, @cave, moth.at))

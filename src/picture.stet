@@ -1,9 +1,10 @@
 // Draws a game. Each character shows two cells of the cave, one above the other, which makes cells
 // square and rings round.
 import extra/tui { Frame, Style }
-import ./echo { Echo }
+import ./echo { Echo, Thing }
 import ./game { Game }
 import ./geometry { Direction, Point, cells_between }
+import ./sound { has_arrived }
 
 // A terminal with few colors can't tell a faint ring from rock by shade, so there it gets dots.
 pub type Shading = smooth | coarse
@@ -22,6 +23,8 @@ const cry_light = Light { red: 50, green: 80, blue: 200 }
 const click_light = Light { red: 10, green: 125, blue: 135 }
 
 pub const moth_mark = "ж"
+const exit_mark = "▒"
+const ring_mark = "·"
 
 // The light that's `percent` of the way from this one to `other`.
 fn Light.toward(self, other: Light, percent: Int) -> Light {
@@ -47,6 +50,7 @@ type Tile { upper: Light = black, lower: Light = black, mark: (Text, Light)? = n
 
 // Only the characters that are lit, by column and row. `corner` is the cave's cell at the top left.
 type Picture { corner: Point, tiles: Map<(Int, Int), Tile> = Map() }
+  claim every method { @corner == old @corner }
 
 fn Picture.place_of(self, at: Point) -> (Int, Int) {
   (at.x - @corner.x, (at.y - @corner.y).floor_div(2))
@@ -55,6 +59,10 @@ fn Picture.place_of(self, at: Point) -> (Int, Int) {
 fn Picture.is_upper(self, at: Point) -> Bool { (at.y - @corner.y).floor_mod(2) == 0 }
 
 fn Picture.paint(edit self, at: Point, light: Light) {
+  claim every game: Game {
+    if shows_no_more(old self, game) and may_be_lit(at, game) { shows_no_more(self, game) }
+  }
+
   is_upper = @is_upper(at)
   edit tile = @tiles.get_or_insert(@place_of(at), Tile {})
   if is_upper { tile.upper = light } else { tile.lower = light }
@@ -62,17 +70,30 @@ fn Picture.paint(edit self, at: Point, light: Light) {
 }
 
 fn Picture.mark(edit self, at: Point, mark: Str, light: Light) {
+  claim every game: Game {
+    if shows_no_more(old self, game) and may_be_marked(at, mark, game) { shows_no_more(self, game) }
+  }
+
   @tiles[@place_of(at)] = Tile { mark: (mark, light) }
 }
 
 pub fn draw(edit frame: Frame, game: Game, shading: Shading) {
-  var picture = Picture {
-    corner: Point {
-      x: first_shown(game.cave.width, frame.columns, game.bat.at.x),
-      y: first_shown(game.cave.height, 2 * frame.rows, game.bat.at.y),
-    },
+  corner = Point {
+    x: first_shown(game.cave.width, frame.columns, game.bat.at.x),
+    y: first_shown(game.cave.height, 2 * frame.rows, game.bat.at.y),
   }
 
+  picture = Picture.of(game, corner, shading)
+  blacken(edit frame)
+  for (column, row), tile in picture.tiles { tile.put(edit frame, column, row, shading) }
+}
+
+fn Picture.of(game: Game, corner: Point, shading: Shading) -> Picture {
+  // Until the flight is over, the cave is black but for the bat, its rings and their echoes.
+  claim result.corner == corner
+  claim if not game.is_over() { shows_no_more(result, game) }
+
+  var picture = Picture { corner }
   if game.is_over() {
     picture.add_whole_cave(game, shading)
   } else {
@@ -82,9 +103,57 @@ pub fn draw(edit frame: Frame, game: Game, shading: Shading) {
   }
 
   picture.add_bat(game, shading)
+  picture
+}
 
-  blacken(edit frame)
-  for (column, row), tile in picture.tiles { tile.put(edit frame, column, row, shading) }
+// Each half of a character that's lit, and each mark, stands for a cell that the bat knows about.
+spec fn shows_no_more(picture: Picture, game: Game) -> Bool {
+  every place, tile in picture.tiles { is_explained(tile, place, picture.corner, game) }
+}
+
+spec fn is_explained(tile: Tile, place: (Int, Int), corner: Point, game: Game) -> Bool {
+  (tile.upper == black or any at: Point { is_at(at, place, 0, corner) and may_be_lit(at, game) })
+    and (tile.lower == black
+      or any at: Point { is_at(at, place, 1, corner) and may_be_lit(at, game) })
+    and if tile.mark is some((mark, _)) {
+      any at: Point {
+        (is_at(at, place, 0, corner) or is_at(at, place, 1, corner))
+          and may_be_marked(at, mark, game)
+      }
+    } else {
+      true
+    }
+}
+
+// Whether this is the cell in a character's upper half (0) or its lower (1).
+spec fn is_at(cell: Point, place: (Int, Int), half: Int, corner: Point) -> Bool {
+  cell.x == corner.x + place.0 and cell.y == corner.y + 2 * place.1 + half
+}
+
+spec fn may_be_lit(at: Point, game: Game) -> Bool {
+  has_echo_of(:rock, at, game)
+    or has_echo_of(:exit, at, game)
+    or has_ring_in(at, game)
+    or is_near(at, game.bat.at, 1)
+    or any crumbs in game.crumbs { is_near(at, crumbs.at, 3) }
+}
+
+spec fn may_be_marked(at: Point, mark: Str, game: Game) -> Bool {
+  (mark == moth_mark and has_echo_of(:moth, at, game))
+    or (mark == exit_mark and has_echo_of(:exit, at, game))
+    or (mark == ring_mark and has_ring_in(at, game))
+}
+
+spec fn has_echo_of(thing: Thing, at: Point, game: Game) -> Bool {
+  game.glimmers.echoes.get(at) is some(heard) and heard.thing == thing
+}
+
+spec fn has_ring_in(at: Point, game: Game) -> Bool {
+  any ring in game.rings { has_arrived(ring, game.cave, at) }
+}
+
+spec fn is_near(a: Point, b: Point, cells: Int) -> Bool {
+  (a.x - b.x).abs() <= cells and (a.y - b.y).abs() <= cells
 }
 
 pub fn blacken(edit frame: Frame) {
@@ -94,6 +163,9 @@ pub fn blacken(edit frame: Frame) {
 
 // Along one axis, centers a cave that fits the screen, and scrolls one that doesn't with the bat.
 fn first_shown(cave_size: Size, screen_size: Size, bat: Int) -> Int {
+  claim if 0 <= bat < cave_size and screen_size > 0 { result <= bat < result + screen_size }
+  claim if cave_size <= screen_size { result <= 0 and cave_size <= result + screen_size }
+
   hidden = cave_size - screen_size
   if hidden <= 0 { hidden / 2 } else { (bat - screen_size / 2).clamp(0, hidden) }
 }
@@ -114,6 +186,8 @@ fn Tile.put(self, edit frame: Frame, column: Int, row: Int, shading: Shading) {
 }
 
 fn Picture.add_rings(edit self, game: Game, shading: Shading) {
+  claim if shows_no_more(old self, game) { shows_no_more(self, game) }
+
   for ring in game.rings {
     light = (if ring.call is :cry { cry_light } else { click_light }).dimmed(
       100 - 45 * ring.radius / ring.call.reach
@@ -126,13 +200,15 @@ fn Picture.add_rings(edit self, game: Game, shading: Shading) {
       strength = (100.0 - 70.0 * (behind - 0.8).abs()).to_int_clamped(0, 100)
       match shading {
         :smooth => @paint(at, light.dimmed(strength))
-        :coarse => if strength > 60 { @mark(at, "·", rock_light) }
+        :coarse => if strength > 60 { @mark(at, ring_mark, rock_light) }
       }
     }
   }
 }
 
 fn Picture.add_echoes(edit self, game: Game, shading: Shading) {
+  claim if shows_no_more(old self, game) { shows_no_more(self, game) }
+
   for at, heard in game.glimmers.echoes {
     if heard.thing is :rock { @paint(at, glimmer(rock_light.dimmed(grain(at)), heard)) }
     if heard.thing is :exit {
@@ -150,7 +226,7 @@ fn Picture.add_echoes(edit self, game: Game, shading: Shading) {
 fn Picture.add_exit(edit self, at: Point, exit: Point, light: Light, shading: Shading) {
   match shading {
     :smooth => @paint(at, light.dimmed(25 + 15 * at.squared_distance(exit)))
-    :coarse => @mark(at, "▒", light)
+    :coarse => @mark(at, exit_mark, light)
   }
 }
 
@@ -199,6 +275,8 @@ fn Picture.add_trimming(edit self, at: Point, light: Light, game: Game, shading:
 }
 
 fn Picture.add_crumbs(edit self, game: Game, shading: Shading) {
+  claim if shows_no_more(old self, game) { shows_no_more(self, game) }
+
   for crumbs in game.crumbs {
     spread = 1 + crumbs.age / 4
     for way in Direction.all {
@@ -209,6 +287,8 @@ fn Picture.add_crumbs(edit self, game: Game, shading: Shading) {
 }
 
 fn Picture.add_bat(edit self, game: Game, shading: Shading) {
+  claim if shows_no_more(old self, game) { shows_no_more(self, game) }
+
   is_hurt = game.bat.ticks_dazed > 0
   lift = if game.stage is :flying { [-1, 0, 1, 0][game.ticks / 3 % 4] } else { -1 }
   for side in [-1, 1] {
