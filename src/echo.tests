@@ -55,3 +55,9 @@ test "forgetting a moth leaves other echoes alone" {
   glimmers.forget_moth(exit)
   expect glimmers.thing_at(perch) is none and glimmers.thing_at(exit) == some(:exit)
 }
+
+// The claims on echoes and on escaping take this shape from the code.
+test "the exit is a disc that's five cells across" {
+  cells = exit.square(9).filter(at => is_in_exit(at, exit))
+  expect cells == exit.square(2).filter(at => (at.x - exit.x).abs() + (at.y - exit.y).abs() < 4)
+}

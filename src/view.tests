@@ -132,3 +132,17 @@ test "a second cry doesn't show a moth where the first one did" {
     player.wait(105)
   }
 }
+
+test "in mid-flight, the screen above the status line has the cave's picture and nothing else" {
+  var player = Player {}
+  player.press("\r")
+  size = each((80, 24), (40, 12))
+  player.session.resize(size)
+  player.press(" d")
+  for _ in 0..10 {
+    player.wait(4)
+    var cave_only = Frame.new((size.0, size.1 - 1))
+    picture.draw(edit cave_only, player.game(), :smooth)
+    expect player.frame().runs()[..size.1 - 1] == cave_only.runs()
+  }
+}
