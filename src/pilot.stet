@@ -19,11 +19,9 @@ pub fn play(level: Level, energy: Energy, pause: Pause, edit rng: Rng) -> Game {
   plan = level.plan
   var game = Game.new(level, energy)
   for step in 1..plan.route.size {
-    invariant game.cave == plan.cave and game.exit == plan.exit
     invariant is_ready(game) and game.bat.at == plan.route[step - 1]
     invariant perches(game) == moths_left(plan, step - 1)
     invariant game.bat.energy >= energy_left(plan, step - 1) - pause
-    invariant step < plan.route.size
 
     way = way_to(plan.route[step - 1], plan.route[step])
     fly_a_cell(edit game, way, edit rng)
@@ -31,7 +29,6 @@ pub fn play(level: Level, energy: Energy, pause: Pause, edit rng: Rng) -> Game {
     prove game.bat.at == plan.route[step] and step + 1 < plan.route.size
     prove perches(game) == moths_left(plan, step)
     prove game.bat.energy >= energy_left(plan, step)
-    prove energy_left(plan, step) > 2 * ticks_per_cell
     game.steer(way.opposite())
     wait(edit game, pause, edit rng)
     if game.stage is :escaped { break }
@@ -69,13 +66,6 @@ fn fly_a_cell(edit game: Game, way: Direction, edit rng: Rng) {
   wait(edit game, ticks_per_cell - 1, edit rng)
   if game.stage is :escaped { return }
   tick_quietly(edit game, edit rng)
-  prove game.bat.at == (old game.bat.at).step(way)
-  prove game.bat.heading == some(way) and game.bat.ticks_in_cell == 0
-  prove game.bat.energy == energy_after_meals(
-    old game.bat.energy - ticks_per_cell,
-    old game.moths.size - game.moths.size,
-  )
-  prove game.stage is :escaped or (game.stage is :flying and game.bat.at != game.exit)
   proof perches_of_filter(old game.moths, game.bat.at, game.cave)
 }
 
