@@ -1,5 +1,10 @@
 # Notes
 
+## Open question
+- Do crumbs count as "me" in rule 6? When the bat eats, four specks fly up to 3 cells diagonally from
+  the spot, for under half a second. They're drawn over rock and air alike, so they give nothing
+  away, and they stay for now.
+
 ## Rules that must always hold
 1. **Sound stops at rock.** A ring never shows me, or frightens, anything that rock hides from the
    place where I called.
@@ -38,5 +43,8 @@
   or aside, by the way out that ends farthest from the call. It may pass the bat, and be eaten.
 - A flying moth holds still for the moment that any ring takes to pass it, so it leaves one glimmer.
 - A moth's echo goes early if the moth is eaten there, or a later ring finds the place empty.
+- Each character shows two cells, one above the other. A moth's glimmer takes up both, and with few
+  colors, so do the bat, the exit and a ring's dots. The bat's body can cover an echo, but its wings
+  and crumbs never do.
 - After an escape or starvation, the whole cave is shown. Starving starts over from cave 1, with new
   caves, and nothing is saved.

@@ -24,25 +24,43 @@ glimmer shows where a moth was when your ring passed, which after a cry isn't wh
 It needs a Unicode terminal, and looks best in full color at 80 by 24 or more.
 
 ## What's proved
-These are about the game's state, for every tick of a flight that doesn't panic:
-- Sound stops at rock. A ring reaches a cell of air only if the straight line from the call doesn't
-  so much as graze rock, and strikes rock only beside air that has such a line.
-- A resting moth stays put until a ring reaches it loudly enough, or it's eaten from close by with
-  no rock in between.
-- A frightened moth doesn't settle less than 4 cells from where a ring last frightened it, unless no
-  route with room to fly leads it that far.
-- Echoes are truthful. Each cell that a ring is touching shows what's in it at that tick. Every
-  other echo is an earlier one, in the same place and a tick nearer to its end.
-- Neither the bat nor a moth is ever in the rock.
+These hold for every key and tick that doesn't panic. That none does is only tested.
+- **Rings.** A call that the bat has the breath and energy for starts one ring, where the bat is.
+  The ring keeps that origin, grows by a cell each tick, and lasts to its full reach and no farther.
+  It's too thick for a moth to cross between two ticks.
+- **Sound stops at rock.** A ring reaches a cell of air only if the straight line from the call
+  doesn't so much as graze rock, and strikes rock only beside air that has such a line.
+- **Moths.** A resting moth stays put until a ring reaches it loudly enough, and then takes fright.
+  A fleeing one moves at most a cell in a tick, to where a bat has room, and holds still while a
+  ring passes. No moth appears, and one goes just when it's under the bat's wings with no rock in
+  between.
+- **A frightened moth gets away.** It doesn't settle less than 4 cells from where a ring last
+  frightened it, unless no route with room to fly leads it that far. That it does fly off and settle,
+  within three seconds, is only tested.
+- **Echoes are truthful.** Each cell that a ring is touching shows what's in it at that tick. Any
+  other cell keeps the echo that it had, until that has lasted its lifetime, or it's a moth's and a
+  moth is eaten there.
+- **Nothing gets into the rock.** The bat and the moths are always in air, and never skip a cell.
+- **Every cave can be finished.** Each cave that's played has a route to the exit that never brushes
+  rock. A silent bat that's steered along it escapes, at full speed or half, however hungry it
+  arrived. That's proved of the game's own steering and ticks, in src/pilot.stet. The moths that you
+  scatter, and the energy that you spend on cries and crashes, are your own affair.
+- **You see only by your calls.** Until the flight is over, the picture lights no cell but those of
+  echoes and rings, and those within a cell of the bat or 3 of a moth that it has just eaten. It only
+  shows a moth where there's a moth's echo. This proof stops before the picture is put on the screen,
+  and says nothing of colors, or that anything is drawn at all.
 
 ## What's checked as it runs
-Each cave is dug along with a route to its exit. Before the cave is played, a check confirms that
-the route never brushes rock, and passes enough moths for a silent bat that flies it at half speed.
-The moths that you scatter, and the energy that you spend on cries and crashes, are your own affair.
+The digging isn't proved. Each cave is dug along with a route, and is checked before it's played. If
+it fails, another is dug. The check is proved to pass just the caves whose route is roomy and has
+enough moths, so a fault in the digging can't give you one that's impossible.
 
 ## What's only tested
-That the digging always passes that check, that the real bat survives the route, and that all moths
-start within reach. That caves get tighter on average. How fast rings spread, that a frightened moth
-does settle within three seconds, and that its glimmer doesn't go early. The bat's steering and
-hunger. The keys, and all of the drawing, including that the screen shows no more than the rings and
-echoes.
+- That the first cave to be dug passes the check, that the spare moths off the route can be reached
+  too, and that caves get tighter on average.
+- The numbers and shapes that the proofs take from the code: how far calls carry, how long echoes
+  last, the exit's size, the bat's speed and breath, and what feeds or tires it by how much.
+- That the screen shows the bat and each ring and echo in its place, and as the right thing. Tests
+  look at every character on every tick of flights that scroll, eat and crash, in full color and in
+  few colors.
+- The keys, the words on the screen, pausing, and the way from one cave to the next.
