@@ -44,6 +44,8 @@ test "echoes last for a while, and then all is dark" {
   glimmers.click(room(40, 21), [Moth.new(perch)])
   for _ in 0..60 { glimmers.fade() }
   expect glimmers.thing_at(perch) == some(:moth)
+  expect glimmers.thing_at(exit) == some(:exit)
+  expect glimmers.thing_at(Point { x: 0, y: 10 }) == some(:rock)
   for _ in 0..90 { glimmers.fade() }
   expect glimmers.echoes.is_empty()
 }

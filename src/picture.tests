@@ -301,3 +301,29 @@ test "with few colors, a bat that's just under the rock isn't drawn as rock" {
 
   expect seen > 0
 }
+
+test "once its flash is over, an echo keeps its own hue for as long as it lasts" {
+  for thing in Thing.all {
+    for age in 8..thing.lifetime {
+      heard = Echo { thing, age }
+      match thing {
+        :rock =>
+          expect glimmer(rock_light, heard) is Light { red, green, blue } and blue > green > red
+        :moth =>
+          expect glimmer(moth_light, heard) is Light { red, green, blue } and red > green > blue
+        :exit =>
+          expect glimmer(exit_light, heard) is Light { red, green, blue } and green > blue > red
+      }
+    }
+  }
+}
+
+test "with few colors, a ring is drawn as dots on every side of the bat" {
+  var game = new_game()
+  game.call(each(Call.all))
+  run(edit game, 4)
+  screen = glyphs(drawn(game, shading: :coarse))
+  way = each(Direction.all)
+  at = game.bat.at.offset(3 * way.dx, 3 * way.dy)
+  expect screen[at.y / 2][at.x].char == '·'
+}
