@@ -235,6 +235,14 @@ test "the glimmer of a moth in flight stays where a click found it" {
   }
 }
 
+test "a click that overtakes a fleeing moth shows one moth, and not two" {
+  var game = calling_at_moth(:cry, room(40, 5), corner, corner.offset(6, 0))
+  game.run(each(1..=6))
+  game.call(:click)
+  game.run(20)
+  expect game.glimmers.echoes.count((_, heard) => heard.thing is :moth) == 1
+}
+
 test "however fast the bat clicks after a cry, a moth's glimmers stay and it settles" (seed: Int) {
   var rng = random.new(seed)
   cave = room(rng.between(9, 16), rng.between(5, 16))
