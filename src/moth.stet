@@ -3,7 +3,7 @@ import random { Rng }
 import ./cave { Cave, has_air_around }
 import ./geometry { Direction, Point, is_no_farther, is_within_a_step }
 import ./routes { is_route }
-import ./sound { Call, Ring, has_arrived }
+import ./sound { Call, Ring, has_arrived, has_gone_by, has_grown }
 
 const ticks_per_flutter = 2
 
@@ -75,6 +75,28 @@ pub spec fn may_fly_to(moth: Moth, to: Point, cave: Cave, rings: [Ring]) -> Bool
     and is_within_a_step(moth.at, to)
     and has_air_around(cave, to)
     and not rings.any(ring => has_arrived(ring, cave, moth.at))
+}
+
+// A ring finds a moth in one cell at most, so it never shows one moth as two. `before` and `after`
+// are that ring on two ticks in a row, and the first claim carries the second on to every later
+// tick.
+pub proof fn is_found_once(
+  before: Ring,
+  after: Ring,
+  moth: Moth,
+  to: Point,
+  cave: Cave,
+  rings: [Ring],
+) {
+  require has_grown(before, after), rings.has(after), may_fly_to(moth, to, cave, rings)
+  require has_had_its_turn(before, cave, moth.at)
+
+  claim has_had_its_turn(after, cave, to)
+  claim if has_arrived(after, cave, to) { to == moth.at and has_arrived(before, cave, to) }
+}
+
+spec fn has_had_its_turn(ring: Ring, cave: Cave, at: Point) -> Bool {
+  has_arrived(ring, cave, at) or has_gone_by(ring, at)
 }
 
 // A resting moth stays as it is. A fleeing one remembers where it was frightened, and doesn't

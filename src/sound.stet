@@ -35,7 +35,7 @@ pub spec fn have_spread(before: [Ring], after: [Ring]) -> Bool {
   after.size == lasting.size and every i in 0..after.size { has_grown(lasting[i], after[i]) }
 }
 
-spec fn has_grown(before: Ring, after: Ring) -> Bool {
+pub spec fn has_grown(before: Ring, after: Ring) -> Bool {
   after.call == before.call and after.origin == before.origin and after.radius == before.radius + 1
 }
 
@@ -60,9 +60,12 @@ pub fn Ring.is_passing(self, at: Point) -> Bool {
 }
 
 pub spec fn is_in_band(ring: Ring, at: Point) -> Bool {
+  is_no_farther(ring.radius, at, ring.origin) and not has_gone_by(ring, at)
+}
+
+pub spec fn has_gone_by(ring: Ring, at: Point) -> Bool {
   inner = ring.radius - thickness
-  is_no_farther(ring.radius, at, ring.origin)
-    and not (inner >= 0 and is_no_farther(inner, at, ring.origin))
+  inner >= 0 and is_no_farther(inner, at, ring.origin)
 }
 
 // Whether the ring is in the air of this cell now. Sound goes straight, and stops at rock.
