@@ -41,7 +41,8 @@
   seconds of its last fright. Moths don't notice a silent bat.
 - A moth flies away from the call until it's cornered. If it's then too near the spot, it turns back
   or aside, by the way out that ends farthest from the call. It may pass the bat, and be eaten.
-- A flying moth holds still for the moment that any ring takes to pass it, so it leaves one glimmer.
+- A flying moth holds still for the moment that any ring takes to pass it and get clear, so it leaves
+  one glimmer.
 - A moth's echo goes early if the moth is eaten there, or a later ring finds the place empty.
 - Each character shows two cells, one above the other. A moth's glimmer takes up both, and with few
   colors, so do the bat, the exit and a ring's dots. The bat's body can cover an echo, but its wings

@@ -39,7 +39,7 @@ These hold for every key and tick that doesn't panic. That none does is only tes
   within three seconds, is only tested.
 - **Echoes are truthful.** Each cell that a ring is touching shows what's in it at that tick. Any
   other cell keeps the echo that it had, until that has lasted its lifetime, or it's a moth's and a
-  moth is eaten there.
+  moth is eaten there. A ring finds each moth in one cell at most, so it never shows one as two.
 - **Nothing gets into the rock.** The bat and the moths are always in air, and never skip a cell.
 - **Every cave can be finished.** Each cave that's played has a route to the exit that never brushes
   rock. A silent bat that's steered along it escapes, at full speed or half, however hungry it

@@ -3,7 +3,7 @@ import random { Rng }
 import ./cave { Cave, has_air_around }
 import ./geometry { Direction, Point, is_no_farther, is_within_a_step }
 import ./routes { is_route }
-import ./sound { Call, Ring, has_arrived, has_gone_by, has_grown }
+import ./sound { Call, Ring, had_arrived, has_arrived, has_gone_by, has_grown }
 
 const ticks_per_flutter = 2
 
@@ -56,8 +56,9 @@ pub fn Moth.fly(edit self, cave: Cave, rings: [Ring], edit rng: Rng) {
     flight.ticks_in_cell += 1
     if flight.ticks_in_cell < ticks_per_flutter { return }
 
-    // It waits for any ring to pass, which would otherwise wipe the echo that it had just made.
-    if rings.any(ring => ring.reaches(cave, @at)) { return }
+    // It waits for any ring to pass, which would otherwise wipe the echo that it had just made. It
+    // then waits one more tick, or it could fly into the back of that ring and make a second echo.
+    if rings.any(ring => ring.reaches(cave, @at) or ring.just_reached(cave, @at)) { return }
 
     flight.ticks_in_cell = 0
     if flight.next_way(cave, @at, edit rng) is some(way) {
@@ -68,13 +69,14 @@ pub fn Moth.fly(edit self, cave: Cave, rings: [Ring], edit rng: Rng) {
   }
 }
 
-// A moth only leaves its cell for a roomy one beside it, while it's fleeing and no ring is passing.
+// A moth only leaves its cell for a roomy one beside it, while it's fleeing, and no ring is passing
+// or has only just passed.
 pub spec fn may_fly_to(moth: Moth, to: Point, cave: Cave, rings: [Ring]) -> Bool {
   if to == moth.at { return true }
   moth.mood is :fleeing(_)
     and is_within_a_step(moth.at, to)
     and has_air_around(cave, to)
-    and not rings.any(ring => has_arrived(ring, cave, moth.at))
+    and not rings.any(ring => has_arrived(ring, cave, moth.at) or had_arrived(ring, cave, moth.at))
 }
 
 // A ring finds a moth in one cell at most, so it never shows one moth as two. `before` and `after`
@@ -93,6 +95,10 @@ pub proof fn is_found_once(
 
   claim has_had_its_turn(after, cave, to)
   claim if has_arrived(after, cave, to) { to == moth.at and has_arrived(before, cave, to) }
+
+  if has_gone_by(before, moth.at) {
+    geometry.a_step_adds_a_cell(before.radius - sound.thickness, to, moth.at, before.origin)
+  }
 }
 
 spec fn has_had_its_turn(ring: Ring, cave: Cave, at: Point) -> Bool {

@@ -10,7 +10,7 @@ pub table Call | reach: Int | scare_reach: Int {
 
 // A ring and a moth can each move a cell in one tick, so they could pass through each other if the
 // ring were any thinner.
-const thickness = 2
+pub const thickness = 2
 
 pub type Ring { pub readonly call: Call, pub readonly origin: Point, pub readonly radius: Size = 0 }
   claim @radius <= @call.reach
@@ -77,6 +77,17 @@ pub fn Ring.reaches(self, cave: Cave, at: Point) -> Bool {
 
 pub spec fn has_arrived(ring: Ring, cave: Cave, at: Point) -> Bool {
   is_in_band(ring, at) and is_unobstructed(cave, ring.origin, at)
+}
+
+// Whether the ring reached this cell on the last tick, and so is still within a step of it.
+pub fn Ring.just_reached(self, cave: Cave, at: Point) -> Bool {
+  claim result == had_arrived(self, cave, at)
+
+  @radius > 0 and Ring { ..self, radius: @radius - 1 }.reaches(cave, at)
+}
+
+pub spec fn had_arrived(ring: Ring, cave: Cave, at: Point) -> Bool {
+  ring.radius > 0 and has_arrived(Ring { ..ring, radius: ring.radius - 1 }, cave, at)
 }
 
 // Whether this cell is rock that the ring is hitting now. It's enough that sound gets to the air
