@@ -1,4 +1,5 @@
 import random
+import extra/tui
 import ./echo { Thing }
 import ./level { Level }
 import ./sound { Call }
@@ -300,6 +301,27 @@ test "with few colors, a bat that's just under the rock isn't drawn as rock" {
   }
 
   expect seen > 0
+}
+
+// Whether a terminal with 16 colors shows this light as anything but black.
+fn shows_in_16_colors(light: Light) -> Bool {
+  codes = [light, black].map(shown => {
+    tui.format_runs([tui.Run { text: "█", style: shown.style() }], :ansi16)
+  })
+
+  codes[0] != codes[1]
+}
+
+test "with few colors, the cave that's shown at the end has its ceilings" {
+  var game = new_game()
+  game.call(:click)
+  run(edit game, 1200)
+  screen = glyphs(drawn(game, shading: :coarse))
+  for x in 0..80 {
+    column = cells_between(Point { x, y: 0 }, Point { x, y: 45 })
+    ceiling = column.first_where(at => game.cave.is_open(at.step(:down))) else continue
+    expect shows_in_16_colors(screen[ceiling.y / 2][x].color)
+  }
 }
 
 test "once its flash is over, an echo keeps its own hue for as long as it lasts" {
