@@ -173,41 +173,46 @@ fn is_right_light(game: Game, at: Point, light: Light, shading: Shading) -> Bool
   }
 }
 
+fn Light.total(self) -> Int { Int(@red) + @green + @blue }
+
+// Whether this is the light of an echo of this thing in these cells, and none there is brighter.
+fn is_brightest_echo(game: Game, cells: [Point], thing: Thing, light: Light) -> Bool {
+  lights = cells.filter_map(at => echo_light(game, at, thing))
+  lights.has(light) and lights.all(other => other.total() <= light.total())
+}
+
 // Whether a character is right for its two cells. Only a mark or the bat may hide one of them.
 fn is_right_glyph(game: Game, cells: [Point], glyph: Glyph, shading: Shading) -> Bool {
   has_bat = cells.has(game.bat.at)
   if not has_bat and cells.any(at => has_echo(game, at, :moth)) {
-    return glyph.char == 'ж' and cells.any(at => echo_light(game, at, :moth) == some(glyph.color))
+    return glyph.char == 'ж' and is_brightest_echo(game, cells, :moth, glyph.color)
   }
 
   if shading is :coarse and not has_bat {
+    if cells.any(at => has_echo(game, at, :exit)) {
+      return glyph.char == '▒' and is_brightest_echo(game, cells, :exit, glyph.color)
+    }
+
     match glyph.char {
-      '▒' => return cells.any(at => echo_light(game, at, :exit) == some(glyph.color))
       '·' => return cells.any(at => has_ring(game, at))
         and not cells.any(at => game.glimmers.echoes.has(at))
       // It has only one color, so its two cells have to be alike.
-      '█' => return is_right_light(game, cells[0], glyph.color, shading)
-        and if has_echo(game, cells[0], :rock) {
-          has_echo(game, cells[1], :rock)
-        } else {
-          not game.glimmers.echoes.has(cells[1])
-            and [wing_light, hurt_light, moth_light].any(
-              light => is_trimming(game, cells[1], light)
-            )
-        }
+      '█' => return if cells.any(at => game.glimmers.echoes.has(at)) {
+        cells.all(at => has_echo(game, at, :rock))
+          and is_brightest_echo(game, cells, :rock, glyph.color)
+      } else {
+        cells.any(at => is_trimming(game, at, glyph.color)) and cells.all(at => {
+          [wing_light, hurt_light, moth_light].any(light => is_trimming(game, at, light))
+        })
+      }
       else => {}
     }
   }
 
   cells.all(at => {
     light = glyph.half(at == cells[0]) else return false
-    may_be_hidden = at != game.bat.at
-      and if shading is :coarse {
-        has_bat or (has_echo(game, at, :exit) and cells.any(other => has_echo(game, other, :rock)))
-      } else {
-        has_bat and has_echo(game, at, :moth)
-      }
-
+    may_be_hidden =
+      has_bat and at != game.bat.at and (shading is :coarse or has_echo(game, at, :moth))
     is_right_light(game, at, light, shading) or (may_be_hidden and light == black)
   })
 }
@@ -322,6 +327,42 @@ test "with few colors, the cave that's shown at the end has its ceilings" {
     ceiling = column.first_where(at => game.cave.is_open(at.step(:down))) else continue
     expect shows_in_16_colors(screen[ceiling.y / 2][x].color)
   }
+}
+
+test "once a flight is over, every wall of the cave can be seen" (seed: Int, shading: Shading) {
+  var game = new_game(seed)
+  game.call(:click)
+  run(edit game, 1200)
+  screen = glyphs(drawn(game, shading: shading))
+  for air in cells_between(Point { x: 0, y: 0 }, Point { x: 79, y: 45 }) {
+    if not game.cave.is_open(air) { continue }
+    for wall in Direction.all.map(way => air.step(way)).filter(at => not game.cave.is_open(at)) {
+      glyph = screen[wall.y / 2][wall.x]
+      if glyph.half(wall.y % 2 == 0) is some(light) {
+        expect shows_in_16_colors(light)
+      } else {
+        expect shading is :coarse and glyph.char == '▒'
+      }
+    }
+  }
+}
+
+test "a character that has one color for two cells takes the brighter, in either order" (
+  first: Light,
+  second: Light,
+) {
+  mark = each(none, some(moth_mark), some(exit_mark))
+  var picture = Picture { corner: Point { x: 0, y: 0 } }, frame = Frame.new((1, 1))
+  half = each(0, 1)
+  for (y, light) in [(half, first), (1 - half, second)] {
+    at = Point { x: 0, y }
+    if mark is some(text) { picture.mark(at, text, light) } else { picture.paint(at, light) }
+  }
+
+  picture.tiles[(0, 0)].put(edit frame, 0, 0, :coarse)
+  shown = glyphs(frame)[0][0].color
+  expect shown == first or shown == second
+  expect shown.total() == max(first.total(), second.total())
 }
 
 test "once its flash is over, an echo keeps its own hue for as long as it lasts" {
