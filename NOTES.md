@@ -46,6 +46,6 @@
 - A moth's echo goes early if the moth is eaten there, or a later ring finds the place empty.
 - Each character shows two cells, one above the other. A moth's glimmer takes up both, and with few
   colors, so do the bat, the exit and a ring's dots. The bat's body can cover an echo, but its wings
-  and crumbs never do.
+  and crumbs never do. Two cells that have to share a color get the brighter one.
 - After an escape or starvation, the whole cave is shown. Starving starts over from cave 1, with new
   caves, and nothing is saved.

@@ -37,6 +37,11 @@ fn Light.toward(self, other: Light, percent: Int) -> Light {
 
 pub fn Light.dimmed(self, percent: Int) -> Light { black.toward(self, percent) }
 
+// Where two cells have to share a color, they get this one. The dimmer may look black.
+fn brighter(a: Light, b: Light) -> Light {
+  if Int(a.red) + a.green + a.blue >= Int(b.red) + b.green + b.blue { a } else { b }
+}
+
 // The background is set too, so that the cave is black on a light terminal.
 pub fn Light.style(self, background: Light = black) -> Style {
   Style {
@@ -74,7 +79,12 @@ fn Picture.mark(edit self, at: Point, mark: Str, light: Light) {
     if shows_no_more(old self, game) and may_be_marked(at, mark, game) { shows_no_more(self, game) }
   }
 
-  @tiles[@place_of(at)] = Tile { mark: (mark, light) }
+  edit tile = @tiles.get_or_insert(@place_of(at), Tile {})
+  if tile.mark is some((earlier, rival)) and earlier == mark {
+    tile = Tile { mark: (mark, brighter(light, rival)) }
+  } else {
+    tile = Tile { mark: (mark, light) }
+  }
 }
 
 pub fn draw(edit frame: Frame, game: Game, shading: Shading) {
@@ -181,7 +191,7 @@ fn Tile.put(self, edit frame: Frame, column: Int, row: Int, shading: Shading) {
   } else if @lower == black or shading is :smooth {
     frame.put(column, row, "▀", @upper.style(@lower))
   } else {
-    frame.put(column, row, "█", @upper.style())
+    frame.put(column, row, "█", brighter(@upper, @lower).style())
   }
 }
 
@@ -211,12 +221,16 @@ fn Picture.add_echoes(edit self, game: Game, shading: Shading) {
 
   for at, heard in game.glimmers.echoes {
     if heard.thing is :rock { @paint(at, glimmer(rock_light.dimmed(grain(at)), heard)) }
+  }
+
+  // The exit and then the moths go later, so that a cell which shares their character doesn't paint
+  // over their marks.
+  for at, heard in game.glimmers.echoes {
     if heard.thing is :exit {
       @add_exit(at, game.exit, glimmer(exit_light, heard), shading)
     }
   }
 
-  // Moths go last, so that the cell which shares their character doesn't paint over them.
   for at, heard in game.glimmers.echoes {
     if heard.thing is :moth { @mark(at, moth_mark, glimmer(moth_light, heard)) }
   }
