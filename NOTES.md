@@ -1,6 +1,16 @@
 # Notes
 
-## Open question
+## Open questions
+- Is rule 1 broken when a ring lights rock that it passes beside, but that's in shadow itself? A ring
+  lights any rock that's next to air that it can reach. So about 1 in 20 of the wall cells that a
+  first cry shows have no part in a straight line from the bat, such as the side of a pillar. It
+  never shows air, a moth or the exit that way. Lighting only the faces in view would be exact, but
+  leave more gaps in the walls, so it stays for now.
+- Must each cave be tighter than the one before, or only on average, as now? Each is dug at random.
+  At 80 by 24, the next cave has at least as much room about 1 time in 25 for caves 3 and 4, 1 in 5
+  for caves 5 to 9, and 1 in 3 for caves 10 and 11.
+- Should Q ask twice between caves too? It's next to W and A. After an escape, or before the first
+  move in a new cave, one stray press quits, and the run is lost. That stays for now.
 - Do crumbs count as "me" in rule 6? When the bat eats, four specks fly up to 3 cells diagonally from
   the spot, for under half a second. They're drawn over rock and air alike, so they give nothing
   away, and they stay for now.

@@ -29,7 +29,8 @@ These hold for every key and tick that doesn't panic. That none does is only tes
   The ring keeps that origin, grows by a cell each tick, and lasts to its full reach and no farther.
   It's too thick for a moth to cross between two ticks.
 - **Sound stops at rock.** A ring reaches a cell of air only if the straight line from the call
-  doesn't so much as graze rock, and strikes rock only beside air that has such a line.
+  doesn't so much as graze rock, and strikes rock only beside air that has such a line. So it
+  can light a cell of wall that's just inside a shadow.
 - **Moths.** A resting moth stays put until a ring reaches it loudly enough, and then takes fright.
   A fleeing one moves at most a cell in a tick, to where a bat has room, and holds still while a
   ring passes. No moth appears, and one goes just when it's under the bat's wings with no rock in
@@ -62,5 +63,5 @@ enough moths, so a fault in the digging can't give you one that's impossible.
   last, the exit's size, the bat's speed and breath, and what feeds or tires it by how much.
 - That the screen shows the bat and each ring and echo in its place, and as the right thing. Tests
   look at every character on every tick of flights that scroll, eat and crash, in full color and in
-  few colors.
+  few colors. They also look for every wall once a flight is over.
 - The keys, the words on the screen, pausing, and the way from one cave to the next.
