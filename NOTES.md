@@ -1,23 +1,9 @@
 # Notes
 
-## Open questions
-- Is rule 1 broken when a ring lights rock that it passes beside, but that's in shadow itself? A ring
-  lights any rock that's next to air that it can reach. So about 1 in 20 of the wall cells that a
-  first cry shows have no part in a straight line from the bat, such as the side of a pillar. It
-  never shows air, a moth or the exit that way. Lighting only the faces in view would be exact, but
-  leave more gaps in the walls, so it stays for now.
-- Must each cave be tighter than the one before, or only on average, as now? Each is dug at random.
-  At 80 by 24, the next cave has at least as much room about 1 time in 25 for caves 3 and 4, 1 in 5
-  for caves 5 to 9, and 1 in 3 for caves 10 and 11.
-- Should Q ask twice between caves too? It's next to W and A. After an escape, or before the first
-  move in a new cave, one stray press quits, and the run is lost. That stays for now.
-- Do crumbs count as "me" in rule 6? When the bat eats, four specks fly up to 3 cells diagonally from
-  the spot, for under half a second. They're drawn over rock and air alike, so they give nothing
-  away, and they stay for now.
-
 ## Rules that must always hold
-1. **Sound stops at rock.** A ring never shows me, or frightens, anything that rock hides from the
-   place where I called.
+1. **Sound stops at rock.** A ring may light rock that's right beside air which it reaches, even
+   where that rock is in shadow itself. It never shows air, a moth or the exit that rock hides from
+   the place where I called, and never frightens a hidden moth.
 2. **A moth stays put until a ring reaches it.** And one that my cry does reach flees.
 3. **Echoes don't lie.** A glimmer shows what was in that place when the ring passed. It stays
    there, never follows a moth, and soon fades.
@@ -25,18 +11,30 @@
    enough moths along it that I won't starve.
 5. **Nothing gets into the rock.** I can't fly or eat through a wall, and no moth hides inside one.
 6. **I see only by my calls.** Until I escape or starve, the cave is black but for me, my rings and
-   their echoes.
+   their echoes. The crumbs of a moth that I've just eaten count as me.
 7. **A moth that I frighten gets away from the spot, if there's anywhere to go.** It settles at least
    4 cells, in a straight line, from where a ring last frightened it, and nearer only if it can fly
    to no such place. A cell is one column wide and half a row tall.
+8. **A stray key can't end a run.** While a run is under way, no keys quit the game but Ctrl-C, or Y
+   in answer to the question whether to quit. A run is under way from my first move or call in cave
+   1 until the bat starves. That includes pauses, the cave that's shown after an escape, and the
+   wait at the start of each later cave.
+9. **Asking costs me nothing.** While the question shows, nothing moves, fades or gets hungry, and
+   when I go on, the cave, the bat, the moths and the echoes are just as I left them.
 
 ## Other rules
+- While a run is under way, Q or Esc shows "Quit? Press Y to quit, or P to go on." in place of any
+  other notice, over the picture as it was. Y then quits with status 0. At other times Y does nothing.
+- P or Enter takes that question away and does nothing else: a flight goes on, even one that was
+  paused, and a bat that was waiting still waits. Every other key but Ctrl-C does nothing while it
+  shows, not even Ctrl-Z.
 - A cave is dug to fit the terminal as it is when the cave begins, but is at least 48 columns by 20
   rows. If the terminal is or becomes smaller than the cave, the view scrolls with the bat.
 - A cave that can't be finished is never played, and another is dug in its place. If ten in a row
   fail, the bat gets a bare hall of the smallest size.
 - There's no last cave. The caves go on until the bat starves, and tighten by less each time, toward
-  tunnels that the bat's wings just fit through.
+  tunnels that the bat's wings just fit through. They get tighter on average, so one may be roomier
+  than the one before.
 - The bat doesn't get hungry in a new cave until its first move or call. Hovering then tires it as
   much as flying does.
 - The bat holds at most 40 seconds of energy. It takes what it has left into the next cave, and
