@@ -7,6 +7,9 @@ import ./geometry { Direction }
 import ./level { Level }
 import ./sound { Call }
 
+// What the player asks for by a key.
+pub type Command = steer(Direction) | call(Call) | proceed | pause | quit
+
 pub type App {
   // This is none until the player leaves the title screen.
   pub readonly game: Game? = none,
@@ -27,8 +30,22 @@ pub fn App.moths_eaten(self) -> Int { @moths_in_earlier_caves + (@game?.moths_ea
 // Whether time is passing in a cave.
 pub fn App.is_running(self) -> Bool { @game?.stage == some(:flying) and not @is_paused }
 
-// Goes on from whatever the game is waiting at. A new cave is `width` by `height` cells.
-pub fn App.proceed(edit self, width: Size, height: Size) {
+// Returns whether the program should end. A new cave is `width` by `height` cells.
+pub fn App.obey(edit self, command: Command, width: Size, height: Size) -> Bool {
+  match command {
+    :steer(way) => @steer(way)
+    :call(call) => @call(call)
+    :proceed => @proceed(width, height)
+    :pause => @toggle_pause()
+    // Q is next to W and A, so in mid-flight it takes two presses.
+    :quit => if @is_running() { @toggle_pause() } else { return true }
+  }
+
+  false
+}
+
+// Goes on from whatever the game is waiting at.
+fn App.proceed(edit self, width: Size, height: Size) {
   @is_paused = false
   current = @game else return @enter(1, width, height, bat.starting_energy)
   match current.stage {
@@ -49,13 +66,13 @@ fn App.enter(edit self, depth: Depth, width: Size, height: Size, energy: Energy)
   @game = Game.new(Level.new(width, height, depth, edit @cave_rng), energy)
 }
 
-pub fn App.toggle_pause(edit self) { @is_paused = @is_running() }
+fn App.toggle_pause(edit self) { @is_paused = @is_running() }
 
-pub fn App.steer(edit self, way: Direction) {
+fn App.steer(edit self, way: Direction) {
   if not @is_paused and edit @game is some(current) { current.steer(way) }
 }
 
-pub fn App.call(edit self, call: Call) {
+fn App.call(edit self, call: Call) {
   if not @is_paused and edit @game is some(current) { current.call(call) }
 }
 

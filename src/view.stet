@@ -1,14 +1,10 @@
 // What the screen shows, and what each key does.
 import extra/term_ui as ui
 import extra/tui { Key }
-import ./app { App }
+import ./app { App, Command }
 import ./game
-import ./geometry { Direction }
 import ./picture { Shading }
 import ./signs
-import ./sound { Call }
-
-type Command = steer(Direction) | call(Call) | proceed | pause | quit
 
 table command_for(key: Key) -> Command? {
   :up or :char('w' | 'W')      => :steer(:up)
@@ -29,15 +25,7 @@ pub fn show(edit app: App, shading: Shading) {
     ui.intercept_keys(event => {
       :key(key, :plain) = event else return false
       command = command_for(key) else return false
-      match command {
-        :steer(way) => app.steer(way)
-        :call(call) => app.call(call)
-        :proceed => app.proceed(columns, 2 * rows)
-        :pause => app.toggle_pause()
-        // Q is next to W and A, so in mid-flight it takes two presses.
-        :quit => if app.is_running() { app.toggle_pause() } else { ui.quit() }
-      }
-
+      if app.obey(command, columns, 2 * rows) { ui.quit() }
       true
     })
 

@@ -1,6 +1,7 @@
 // A Session runs the view with no terminal.
 import extra/tui { Frame }
 import ./game { Game }
+import ./sound { Call }
 
 type Player { app: App = App.new(3), session: ui.Session = ui.Session.new((80, 24)) }
 
