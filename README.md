@@ -15,7 +15,11 @@ cave.
 | C or K | Click. It shows what's near, and only frightens a moth that you're almost on. |
 | Enter | Begin, go on to the next cave, or start over. |
 | P | Pause. |
-| Q or Esc | Quit. In mid-flight, the first press only pauses. |
+| Q or Esc | Quit. During a run, it stops time and asks first: Y quits, and P or Enter goes on. |
+| Ctrl-C | Quit at once, anywhere. |
+
+A run lasts from your first move or call in cave 1 until the bat starves, pauses and the waits
+between caves included. At any other time, one Q or Esc quits.
 
 Energy is shown in seconds of flight. A moth gives 9, a cry costs 1, a crash costs 4, and clicks are
 free. The arrow on the status line points straight at the exit, whatever rock is in between. A

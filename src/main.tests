@@ -10,18 +10,30 @@ with Env = FakeEnv.new(),
   Stdout, Console = FakeStdout.new(),
   Terminal = FakeTerminal.new()
 
-test "q quits, and the terminal is put back" {
-  // If the q were lost, the program would rightly keep running.
+test "Q and then Y quits a run, and the terminal is put back" {
+  // If the y were lost, the program would rightly keep running.
   run_as_written()
-  Stdin.after(1s, "\r ")
-  Stdin.after(2s, "qq")
+  Stdin.after(1s, "\rc")
+  Stdin.after(2s, "qqqqq\x1b")
+  Stdin.after(3s, "y")
+  began = Clock.monotonic()
   expect main() == 0 and Terminal.mode is :normal
-  expect Stdout.out.contains("energy")
+  expect Clock.monotonic() - began >= 3s
+  expect Stdout.out.contains("energy") and Stdout.out.contains("Quit?")
+}
+
+test "one Q quits when no run is under way" {
+  run_as_written()
+  Stdin.after(1s, each("q", "\rq"))
+  expect main() == 0 and Terminal.mode is :normal
 }
 
 test "Ctrl-C isn't a success" {
   run_as_written()
-  Stdin.after(1s, "\x03")
+
+  // These lead to the title, a wait, a flight, a pause and the question.
+  Stdin.after(1s, each("", "\r", "\rc", "\rcp", "\rcq"))
+  Stdin.after(2s, "\x03")
   expect main() == 130
 }
 

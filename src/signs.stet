@@ -47,7 +47,11 @@ pub fn draw_notice(edit frame: Frame, app: App) {
 
   // A notice keeps to the edge that's farther from the bat.
   row = if current.bat.at.y < current.cave.height / 2 { frame.rows - 1 } else { 0 }
-  if app.is_paused {
+  if app.mode is :asking {
+    return put_centered(edit frame, row, "Quit? Press Y to quit, or P to go on.", text_light)
+  }
+
+  if app.mode is :paused {
     put_centered(edit frame, row, "Paused. Press P to fly on, or Q to quit.", text_light)
   }
 

@@ -16,6 +16,7 @@ table command_for(key: Key) -> Command? {
   :enter                       => :proceed
   :char('p' | 'P')             => :pause
   :escape or :char('q' | 'Q')  => :quit
+  :char('y' | 'Y')             => :confirm
   else                         => none
 }
 

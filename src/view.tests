@@ -1,6 +1,9 @@
 // A Session runs the view with no terminal.
+import random
 import extra/tui { Frame }
 import ./game { Game }
+import ./geometry { Direction }
+import ./level { Level }
 import ./sound { Call }
 
 type Player { app: App = App.new(3), session: ui.Session = ui.Session.new((80, 24)) }
@@ -99,14 +102,6 @@ test "no keys or resizing upset a cave" (actions: List<Action>) {
   }
 }
 
-test "a stray Q in mid-flight only pauses" {
-  var player = Player {}
-  player.press("\rcq")
-  expect player.sees("Paused") and not player.session.has_quit()
-  player.press("q")
-  expect player.session.has_quit()
-}
-
 test "the title explains the calls, and keeps its prompt on a short screen" {
   var player = Player {}
   expect player.sees("scatter the moths") and player.sees("sneak up")
@@ -146,4 +141,182 @@ test "in mid-flight, the screen above the status line has the cave's picture and
     picture.draw(edit cave_only, player.game(), :smooth)
     expect player.frame().runs()[..size.1 - 1] == cave_only.runs()
   }
+}
+
+const question = "Quit? Press Y to quit, or P to go on."
+const escape_notice = "You found the way on! Press Enter for cave 2."
+const cave_2_notice = "Cave 2. Press Space to cry out, and an arrow to fly."
+
+fn Player.is_asked(edit self) -> Bool { @sees(question) and not @session.has_quit() }
+
+// Flies the route that was planned for the first cave. The app is driven directly, since drawing
+// every tick would be slow.
+fn Player.escape(edit self) {
+  @press("\r")
+  var rng = random.stream(3, 0)
+  route = Level.new(80, 46, 1, edit rng).plan.route
+  for step in 1..route.size {
+    way = Direction.all.first_where(way => route[step - 1].step(way) == route[step])
+      else panic("it jumps")
+
+    // Turning around takes two presses.
+    for _ in 0..2 { _ = @app.obey(:steer(way), 80, 46) }
+    for _ in 0..4 { @app.tick() }
+  }
+
+  expect @sees(escape_notice)
+}
+
+fn Player.starve(edit self) {
+  @press("c")
+  while @app.is_running() { @app.tick() }
+  expect @sees("Too hungry")
+}
+
+// The parts of a run.
+type Scene = clicked | moved | paused | escaped | waiting_in_cave_2 | flying_in_cave_2
+
+fn player_at(scene: Scene) -> Player {
+  var player = Player {}
+  if scene is :escaped | :waiting_in_cave_2 | :flying_in_cave_2 { player.escape() }
+  player.press(match scene {
+    :clicked => "\rc"
+    :moved => "\rd"
+    :paused => "\r p"
+    :escaped => ""
+    :waiting_in_cave_2 => "\r"
+    :flying_in_cave_2 => "\r d"
+  })
+
+  player.wait(5)
+  player
+}
+
+test "during a run, Q and Esc only ask, however often they're pressed, and Y quits" {
+  var player = player_at(each(Scene.all))
+  (quit, yes) = each(("q", "y"), ("Q", "Y"), ("\x1b", "y"))
+  for key in [quit, "q", "q", "q", "q", "\x1b"] {
+    player.press(key)
+    expect player.is_asked()
+  }
+
+  player.press(yes)
+  expect player.session.has_quit()
+}
+
+test "the question takes the place of any notice, and the rest of the screen stays" {
+  var player = player_at(each(Scene.all))
+  status = player.frame().runs()[23]
+  var cave_only = Frame.new((80, 23))
+  picture.draw(edit cave_only, player.game(), :smooth)
+  player.press("q")
+  frame = player.frame()
+  row = frame.text().lines().find_where(line => line.contains(question))
+    else panic("it isn't there")
+  cave_only.put(20, row, " {question} ", tui.Style {
+    color: :rgb(200, 200, 200),
+    background: :rgb(0, 0, 0),
+  })
+
+  expect frame.runs()[..23] == cave_only.runs() and frame.runs()[23] == status
+}
+
+test "after the question, a ring grows on from where it was, and the wait has cost nothing" {
+  var player = Player {}, unasked = Player {}
+  player.press("\r ")
+  player.wait(10)
+  before = player.game()
+  player.press("q")
+  screen = player.frame().runs()
+  player.wait(300)
+  player.press("w c")
+  expect player.is_asked() and player.frame().runs() == screen
+  player.press("p")
+  expect player.game() == before and before.rings.map(ring => ring.radius) == [10]
+  player.wait(1)
+  expect player.game().rings.map(ring => ring.radius) == [11]
+  expect player.game().bat.heading is none and player.game().bat.energy == before.bat.energy - 1
+
+  // The moths even flee the same way.
+  player.wait(49)
+  unasked.press("\r ")
+  unasked.wait(60)
+  expect player.game() == unasked.game()
+}
+
+test "no other key answers the question, or changes anything behind it" {
+  var player = player_at(each(Scene.all))
+  before = player.game()
+  player.press("q")
+  screen = player.frame().runs()
+  for byte in 0..128 {
+    if "yYpP\r\x03".has(u8(byte)) { continue }
+    player.press("{Char(u8(byte))}")
+    expect player.is_asked()
+  }
+
+  // These are the arrows, Alt-Y and a pasted y.
+  player.press("\x1b[A\x1b[B\x1b[C\x1b[D\x1by\x1b[200~y\x1b[201~")
+  player.wait(5)
+  expect player.is_asked() and player.frame().runs() == screen and player.game() == before
+}
+
+test "P or Enter only takes the question away" {
+  scene = each(Scene.all)
+  var player = player_at(scene)
+  before = player.game()
+  player.press("q{each("p", "P", "\r")}")
+  expect not player.sees("Quit?") and not player.sees("Paused") and player.game() == before
+  expect player.app.is_running() == (scene is not :escaped | :waiting_in_cave_2)
+}
+
+test "after an escape, one Enter answers the question, and the next begins cave 2" {
+  var player = player_at(:escaped)
+  player.press("q")
+  expect player.is_asked() and not player.sees("You found")
+  player.press("\r")
+  expect player.sees(escape_notice)
+  player.press("\r")
+  expect player.sees(cave_2_notice)
+}
+
+test "a bat that was waiting still waits after the question" {
+  var player = player_at(:waiting_in_cave_2)
+  energy = player.game().bat.energy
+  player.press("qp")
+  expect player.sees(cave_2_notice)
+  player.wait(150)
+  expect player.sees(cave_2_notice) and player.game().bat.energy == energy
+}
+
+test "Y does nothing without the question, and going on ends a pause too" {
+  var player = player_at(:moved)
+  before = player.game()
+  player.press("y")
+  expect player.app.is_running() and player.game() == before
+  player.press("py")
+  expect player.sees("Paused") and not player.session.has_quit()
+  player.press("q")
+  expect player.is_asked() and not player.sees("Paused")
+  player.press("p")
+  player.wait(3)
+  expect player.game().bat.energy == before.bat.energy - 3
+}
+
+// The times when no run is under way.
+type Lull = title | first_wait | starved | starved_in_cave_2 | started_over
+
+test "when no run is under way, Y does nothing, and one Q or Esc quits" {
+  var player = Player {}
+  lull = each(Lull.all)
+  if lull is :starved_in_cave_2 | :started_over { player.escape() }
+  if lull is not :title { player.press("\r") }
+  if lull is :starved | :starved_in_cave_2 | :started_over { player.starve() }
+  if lull is :started_over { player.press("\r") }
+
+  screen = player.frame().runs()
+  player.press("y")
+  expect not player.session.has_quit() and player.frame().runs() == screen
+  player.press(each("q", "Q", "\x1b"))
+  expect player.session.has_quit()
 }

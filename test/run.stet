@@ -34,6 +34,8 @@ fn main() {
   terminal.add(" ".bytes)
   wait_for(terminal, edit screen, "energy 22s")
   terminal.add("qq".bytes)
+  wait_for(terminal, edit screen, "Quit? Press Y to quit, or P to go on.")
+  terminal.add("y".bytes)
 
   // Read to the end, since it can't end while the terminal's buffer is full.
   while tasks.limit_waits(10s, () => terminal.next()) is not none {}

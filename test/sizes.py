@@ -50,7 +50,7 @@ try:
     wait_for(b"235;250;255")  # the flash of a new echo
     show_at(10, 3, b"energy")
     show_at(80, 24, b"pause")
-    os.write(keyboard, b"qq")
+    os.write(keyboard, b"qy")
     try:
         while select.select([keyboard], [], [], 20)[0] and os.read(keyboard, 1 << 16):
             pass
