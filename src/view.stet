@@ -24,7 +24,9 @@ table command_for(key: Key) -> Command? {
 pub fn show(edit app: App, shading: Shading) {
   ui.with_size((columns, rows) => {
     ui.intercept_keys(event => {
-      :key(key, :plain) = event else return false
+      // Of the keys that term_ui acts on, such as Ctrl-Z, only Ctrl-C gets past the question.
+      if event is :key(:char('c'), :ctrl) { return false }
+      :key(key, :plain) = event else return app.mode is :asking
       command = command_for(key) else return false
       if app.obey(command, columns, 2 * rows) { ui.quit() }
       true

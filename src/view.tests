@@ -261,6 +261,19 @@ test "no other key answers the question, or changes anything behind it" {
   expect player.is_asked() and player.frame().runs() == screen and player.game() == before
 }
 
+test "Ctrl-Z can suspend the program, but not while the question shows" {
+  var player = player_at(:clicked), was_passed_on = false
+  is_asking = each(false, true)
+  if is_asking { player.press("q") }
+  player.session.send_keys("\x1a")
+  _ = player.session.render((edit provider) => with ui.View = edit provider {
+    show(edit player.app, :smooth)
+    if ui.is_pressed(:char('z'), mods: :ctrl) { was_passed_on = true }
+  })
+
+  expect was_passed_on == not is_asking
+}
+
 test "P or Enter only takes the question away" {
   scene = each(Scene.all)
   var player = player_at(scene)
