@@ -54,6 +54,12 @@ These hold for every key and tick that doesn't panic. That none does is only tes
   echoes and rings, and those within a cell of the bat or 3 of a moth that it has just eaten. It only
   shows a moth where there's a moth's echo. This proof stops before the picture is put on the screen,
   and says nothing of colors, or that anything is drawn at all.
+- **A stray key can't end a run.** A run begins at the first move or call, and lasts until the bat
+  starves. During one, asking to quit brings up the question, and only a yes to that quits. At any
+  other time, asking to quit does so at once. This proof starts once a key has been read as a
+  command, so which key means what is only tested, as is Ctrl-C.
+- **Asking costs nothing.** The question stays until you answer it. Asking, going on, and any keys
+  and ticks in between change nothing in the game, except that going on ends a pause.
 
 ## What's checked as it runs
 The digging isn't proved. Each cave is dug along with a route, and is checked before it's played. If
@@ -69,3 +75,4 @@ enough moths, so a fault in the digging can't give you one that's impossible.
   look at every character on every tick of flights that scroll, eat and crash, in full color and in
   few colors. They also look for every wall once a flight is over.
 - The keys, the words on the screen, pausing, and the way from one cave to the next.
+- That the question shows in place of any other notice, over the picture as it was.

@@ -23,8 +23,16 @@ pub type App {
   cave_rng: Rng,
   moth_rng: Rng,
 }
+  // The question only shows when there's a run to lose.
+  claim if @mode is :asking { @is_run_under_way() }
+  // While it shows, neither keys nor time change anything behind it, and nor does going on.
+  claim every pub method {
+    if old @mode is :asking { identical(self, App { ..old self, mode: @mode }) }
+  }
 
 pub fn App.new(seed: u64) -> App {
+  claim not result.is_run_under_way()
+
   App { cave_rng: random.stream(seed, 0), moth_rng: random.stream(seed, 1) }
 }
 
@@ -45,6 +53,36 @@ fn App.is_run_under_way(self) -> Bool {
 
 // Returns whether the program should end. A new cave is `width` by `height` cells.
 pub fn App.obey(edit self, command: Command, width: Size, height: Size) -> Bool {
+  // Only a yes to the question quits a run. With no run under way, there's no need to ask.
+  claim result
+    == if (old self).is_run_under_way() {
+      old @mode is :asking and command is :confirm
+    } else {
+      command is :quit
+    }
+
+  // The question comes at a request to quit, and stays until the player goes on.
+  claim (@mode is :asking)
+    == if old @mode is :asking {
+      command is not :pause | :proceed
+    } else {
+      command is :quit and (old self).is_run_under_way()
+    }
+
+  // Going on ends any pause too.
+  claim if old @mode is :asking { @mode is not :paused }
+
+  // Asking changes nothing else, and a yes changes nothing at all.
+  claim if command is :quit { identical(self, App { ..old self, mode: @mode }) }
+  claim if command is :confirm { identical(self, old self) }
+
+  // A run begins at the first move or call, and no key leads from it to where one Q would quit.
+  claim @is_run_under_way()
+    == ((old self).is_run_under_way()
+      or (command is :steer(_) | :call(_)
+        and old @mode is :playing
+        and (old self).game?.stage == some(:roosting)))
+
   if @mode is :asking {
     if command is :pause | :proceed { @mode = :playing }
     return command is :confirm
@@ -81,6 +119,8 @@ fn App.proceed(edit self, width: Size, height: Size) {
 }
 
 fn App.enter(edit self, depth: Depth, width: Size, height: Size, energy: Energy) {
+  proved require @mode is :playing
+
   @depth = depth
   @game = Game.new(Level.new(width, height, depth, edit @cave_rng), energy)
 }
@@ -98,5 +138,9 @@ fn App.call(edit self, call: Call) {
 }
 
 pub fn App.tick(edit self) {
+  // Time neither asks the question nor answers it, and only ends a run by starving the bat.
+  claim @mode == old @mode
+  claim @is_run_under_way() == ((old self).is_run_under_way() and @game?.stage != some(:starved))
+
   if @mode is :playing and edit @game is some(current) { current.tick(edit @moth_rng) }
 }
