@@ -1,5 +1,12 @@
 # Notes
 
+## Open questions
+- Does "a shortest way out" count gaps that are narrower than the bat's wings? I took it to mean a
+  way with room to fly, as in rule 4. In about one cave in 60, a bat that squeezes through such a gap
+  has a shorter way, which the owl doesn't guard.
+- Are a cry's 4 seconds of daze counted from the cry, or from when its ring gets to the owl? I took
+  the ring, so a far owl is dazed for as long as a near one.
+
 ## Rules that must always hold
 1. **Sound stops at rock.** A ring may light rock that's right beside air which it reaches, even
    where that rock is in shadow itself. It never shows air, a moth, an owl or the exit that rock

@@ -1,4 +1,5 @@
-// A cave that's ready to play: with a start, an exit, moths, and a route that shows it can be done.
+// A cave that's ready to play: with a start, an exit, moths, owls, and a route that shows it can be
+// done.
 import random { Rng }
 import ./bat { is_under_wing }
 import ./cave { Cave, has_air_around }
@@ -19,18 +20,50 @@ const cells_per_spare_moth = 200
 // Moths keep this far from the start and the exit. One inside the exit couldn't be eaten.
 const clearance = 7
 
+// Every second cave adds an owl, up to this many.
+const max_owls = 4
+
+// Owls begin at least this far from the start and the exit, and one this near to the way out.
+const owl_start_gap = 16
+const owl_exit_gap = 7
+const guard_range = 6
+
 // A cave that can't be finished is thrown away, and another is dug, up to this many in all.
 const max_drafts = 10
 
 // `route` lists each cell of one flight from the start to the exit. The player never sees it.
 pub data Plan { cave: Cave, start: Point, exit: Point, moths: List<Point>, route: List<Point> }
 
-pub type Level { pub readonly plan: Plan }
+pub type Level { pub readonly plan: Plan, pub readonly owls: List<Point> = [] }
   claim is_winnable(@plan)
 
 // Makes a level of this size in cells, or of the smallest size if that's larger.
 pub fn Level.new(width: Size, height: Size, depth: Depth, edit rng: Rng) -> Level {
-  first_sound_draft(() => draft(width, height, depth, edit rng))
+  level = first_sound_draft(() => draft(width, height, depth, edit rng))
+  Level { ..level, owls: perch_owls(level.plan, min(depth / 2, max_owls), rng) }
+}
+
+fn perch_owls(plan: Plan, count: Size, cave_rng: Rng) -> List<Point> {
+  if count == 0 { return [] }
+  came_from = routes.explore(plan.cave, plan.start, _ => false)
+  way_out = routes.shortest_path(came_from, plan.exit)
+  perches = came_from.keys().filter(at => is_owl_perch(plan, at))
+  posts = way_out.flat_map(step => step.square(guard_range).filter(at => {
+    at.is_within(guard_range, step)
+      and came_from.has(at)
+      and is_owl_perch(plan, at)
+      and plan.cave.has_clear_line(step, at)
+  }))
+
+  // Owls draw from a copy of the generator, so they make no difference to the caves that follow.
+  var rng = copy cave_rng
+  guards = rng.sample(posts, 1)
+  guards + rng.sample(perches.filter(at => not guards.has(at)), count - guards.size)
+}
+
+fn is_owl_perch(plan: Plan, at: Point) -> Bool {
+  at.squared_distance(plan.start) >= owl_start_gap * owl_start_gap
+    and at.squared_distance(plan.exit) >= owl_exit_gap * owl_exit_gap
 }
 
 // A bad draft mustn't panic. That would undo the key press, generator and all, so each later press

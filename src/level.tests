@@ -100,3 +100,80 @@ test "if every draft is bad, the bat still gets a cave" {
   plan = first_sound_draft(() => corridor(94, [])).plan
   expect plan == bare_hall() and can_be_finished(plan)
 }
+
+// How many steps it is from `start` to each cell that has room to fly.
+fn steps_from(cave: Cave, start: Point) -> Map<Point, Int> {
+  var steps = Map.of_pairs([(start, 0)]), edge: List<Point> = [start], distance = 0
+  while not edge.is_empty() {
+    distance += 1
+    var beyond = List<Point>()
+    for at in edge.flat_map(from => Direction.all.map(way => from.step(way))) {
+      if cave.is_roomy(at) and not steps.has(at) {
+        steps[at] = distance
+        beyond.push(at)
+      }
+    }
+
+    edge = beyond
+  }
+
+  steps
+}
+
+fn expect_fair_owls(plan: Plan, owls: [Point]) {
+  (out, back) = (steps_from(plan.cave, plan.start), steps_from(plan.cave, plan.exit))
+  expect Set.of(owls).size == owls.size and owls.all(at => out.has(at))
+  expect owls.all(at => at.squared_distance(plan.start) >= 256)
+  expect owls.all(at => at.squared_distance(plan.exit) >= 49)
+  shortest = out.keys().filter(at => out[at] + back[at] == out[plan.exit])
+  expect owls.is_empty()
+    or owls.any(
+      owl => shortest.any(at => owl.is_within(6, at) and plan.cave.has_clear_line(owl, at))
+    )
+}
+
+type Shallow = Int where 1 <= it <= 12
+
+test "owls perch away from the start and the exit, and one is by a shortest way out" (
+  width: Extent,
+  height: Extent,
+  depth: Shallow,
+  seed: Int,
+) {
+  var rng = random.new(seed)
+  level = Level.new(width, height, depth, edit rng)
+  expect level.owls.size == [0, 1, 1, 2, 2, 3, 3, 4, 4, 4, 4, 4][depth - 1]
+  expect_fair_owls(level.plan, level.owls)
+}
+
+test "there are fewer owls only if there's no room" (seed: Int) {
+  (plan, count) = each((corridor(22, []), 0), (corridor(24, []), 2), (bare_hall(), 4))
+  owls = perch_owls(plan, 4, random.new(seed))
+  expect owls.size == count
+  expect_fair_owls(plan, owls)
+}
+
+fn checksum(cells: [Point]) -> Int { cells.sum(at => at.x + 80 * at.y) }
+
+test "a seed gives the air, exits and moths that it did before there were owls" {
+  var rng = random.stream(3, 0)
+  levels = List.filled_by(20, i => Level.new(80, 46, i + 1, edit rng))
+  grid = cells_between(Point { x: 0, y: 0 }, Point { x: 79, y: 45 })
+  for (depth, owls, air, exit, moths) in [
+    (1, 0, 4084642, 3036, 12747),
+    (2, 1, 3589661, 2634, 18553),
+    (3, 1, 3321035, 2634, 17804),
+    (4, 2, 3246286, 2872, 7202),
+    (5, 2, 2390907, 2873, 6049),
+    (6, 3, 2783112, 2550, 7849),
+    (7, 3, 2661786, 2628, 7629),
+    (8, 4, 2705056, 873, 11982),
+    (9, 4, 2794951, 2954, 9979),
+    (20, 4, 2563410, 711, 3633),
+  ] {
+    plan = levels[depth - 1].plan
+    expect levels[depth - 1].owls.size == owls
+    expect checksum(grid.filter(at => plan.cave.is_open(at))) == air
+    expect checksum([plan.exit]) == exit and checksum(plan.moths) == moths
+  }
+}
