@@ -94,6 +94,21 @@ pub spec fn is_unobstructed(cave: Cave, from: Point, to: Point) -> Bool {
   }
 }
 
+// The next cell on the way from `at` to `goal`, along the straight line that joins it to `start`.
+// It shares a side with `at`, and the line meets it.
+pub fn next_on_line(goal: Point, start: Point, at: Point) -> Point {
+  across = at.offset((goal.x - at.x).sign(), 0)
+  down = at.offset(0, (goal.y - at.y).sign())
+  if across == at { return down }
+  if down == at { return across }
+  if drift(goal, start, across) <= drift(goal, start, down) { across } else { down }
+}
+
+// How far a cell is to either side of a line, times the line's length.
+fn drift(from: Point, to: Point, cell: Point) -> Int {
+  ((cell.x - from.x) * (to.y - from.y) - (cell.y - from.y) * (to.x - from.x)).abs()
+}
+
 // A line meets a cell's square if the cell is between its ends, and the square's corners aren't all
 // on one side of it.
 spec fn line_meets(from: Point, to: Point, cell: Point) -> Bool {

@@ -56,9 +56,7 @@ pub fn Moth.fly(edit self, cave: Cave, rings: [Ring], edit rng: Rng) {
     flight.ticks_in_cell += 1
     if flight.ticks_in_cell < ticks_per_flutter { return }
 
-    // It waits for any ring to pass, which would otherwise wipe the echo that it had just made. It
-    // then waits one more tick, or it could fly into the back of that ring and make a second echo.
-    if rings.any(ring => ring.reaches(cave, @at) or ring.just_reached(cave, @at)) { return }
+    if sound.must_hold_still(rings, cave, @at) { return }
 
     flight.ticks_in_cell = 0
     if flight.next_way(cave, @at, edit rng) is some(way) {

@@ -80,7 +80,7 @@ pub spec fn has_arrived(ring: Ring, cave: Cave, at: Point) -> Bool {
 }
 
 // Whether the ring reached this cell on the last tick, and so is still within a step of it.
-pub fn Ring.just_reached(self, cave: Cave, at: Point) -> Bool {
+fn Ring.just_reached(self, cave: Cave, at: Point) -> Bool {
   claim result == had_arrived(self, cave, at)
 
   @radius > 0 and Ring { ..self, radius: @radius - 1 }.reaches(cave, at)
@@ -88,6 +88,12 @@ pub fn Ring.just_reached(self, cave: Cave, at: Point) -> Bool {
 
 pub spec fn had_arrived(ring: Ring, cave: Cave, at: Point) -> Bool {
   ring.radius > 0 and has_arrived(Ring { ..ring, radius: ring.radius - 1 }, cave, at)
+}
+
+// A moth or an owl waits for any ring to pass, which would otherwise wipe the echo that it had just
+// made. It then waits one more tick, or it could fly into the back of that ring and make a second.
+pub fn must_hold_still(rings: [Ring], cave: Cave, at: Point) -> Bool {
+  rings.any(ring => ring.reaches(cave, at) or ring.just_reached(cave, at))
 }
 
 // Whether this cell is rock that the ring is hitting now. It's enough that sound gets to the air
