@@ -41,13 +41,13 @@ pub fn App.moths_eaten(self) -> Int { @moths_in_earlier_caves + (@game?.moths_ea
 // Whether time is passing in a cave.
 pub fn App.is_running(self) -> Bool { @game?.stage == some(:flying) and @mode is :playing }
 
-// A run lasts from the first move or call in cave 1 until the bat starves.
+// A run lasts from the first move or call in cave 1 until the bat starves or is caught.
 fn App.is_run_under_way(self) -> Bool {
   current = @game else return false
   match current.stage {
     :roosting => @depth > 1
     :flying | :escaped => true
-    :starved => false
+    :starved | :caught => false
   }
 }
 
@@ -111,7 +111,7 @@ fn App.proceed(edit self, width: Size, height: Size) {
       @moths_in_earlier_caves += current.moths_eaten
       @enter(@depth + 1, width, height, current.bat.energy)
     }
-    :starved => {
+    :starved | :caught => {
       @moths_in_earlier_caves = 0
       @enter(1, width, height, bat.starting_energy)
     }
@@ -138,9 +138,11 @@ fn App.call(edit self, call: Call) {
 }
 
 pub fn App.tick(edit self) {
-  // Time neither asks the question nor answers it, and only ends a run by starving the bat.
+  // Time neither asks the question nor answers it, and only ends a run if the bat starves or is
+  // caught.
   claim @mode == old @mode
-  claim @is_run_under_way() == ((old self).is_run_under_way() and @game?.stage != some(:starved))
+  claim @is_run_under_way()
+    == ((old self).is_run_under_way() and @game?.stage is not some(:starved | :caught))
 
   if @mode is :playing and edit @game is some(current) { current.tick(edit @moth_rng) }
 }

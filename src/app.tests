@@ -134,3 +134,24 @@ test "a fled moth's glimmer stays until it fades, and sheltered moths neither sh
   expect ticks_shown == 91
   expect app.current().stage is :starved and not app.current().moths.has(exposed)
 }
+
+test "a seed gives the same owls however cave 1 was played" {
+  var quiet = started(3), noisy = started(3)
+  noisy.call(:cry)
+  for _ in 0..90 { noisy.tick() }
+  quiet.escape(3)
+  noisy.escape(3)
+  quiet.proceed(80, 46)
+  noisy.proceed(80, 46)
+  expect quiet.depth == 2 and quiet.current().owls.size == 1
+  expect noisy.current().owls == quiet.current().owls
+}
+
+test "after an owl gets the bat, it starts over" {
+  var app = App { ..App.new(3), game: game.game_with_owls([(10, 0)], energy: 180), depth: 2 }
+  app.call(:click)
+  for _ in 0..48 { app.tick() }
+  expect app.current().stage is :caught and not app.is_run_under_way()
+  app.proceed(80, 46)
+  expect app.depth == 1 and app.current().owls.is_empty() and app.current().bat.energy == 750
+}

@@ -10,6 +10,7 @@ pub const full_energy = 1200
 pub const starting_energy = 750
 pub const moth_energy = 270
 const crash_energy = 120
+const strike_energy = 240
 
 const daze_ticks = 12
 
@@ -110,6 +111,12 @@ fn Bat.crash(edit self) {
   @ticks_dazed = daze_ticks
   @heading = none
   @has_momentum = false
+}
+
+// An owl's strike hurts, but doesn't stop the bat as a crash does.
+pub fn Bat.take_strike(edit self) {
+  @tire(strike_energy)
+  @ticks_dazed = daze_ticks
 }
 
 fn Bat.tire(edit self, cost: Size) { @energy = max(@energy - cost, 0) }

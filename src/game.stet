@@ -9,10 +9,12 @@ import ./echo { Glimmers, could_be_at, has_aged, is_touching, is_true_now, witho
 import ./geometry { Direction, Point, is_within_a_step }
 import ./level { Level }
 import ./moth { Moth, has_carried_on, is_loud_at, may_fly_to }
+import ./owl { Owl }
 import ./sound { Call, Ring, have_spread }
 
-// The bat roosts until the player's first move or call, and doesn't get hungry there.
-pub type Stage = roosting | flying | escaped | starved
+// The bat roosts until the player's first move or call, and doesn't get hungry there. It's caught
+// if an owl's strike leaves it no energy.
+pub type Stage = roosting | flying | escaped | starved | caught
 
 pub const ticks_per_second = 30
 const crumb_ticks = 12
@@ -25,6 +27,7 @@ pub type Game {
   pub readonly exit: Point,
   pub readonly bat: Bat,
   pub readonly moths: List<Moth>,
+  pub readonly owls: List<Owl> = [],
   pub readonly rings: List<Ring> = [],
   pub readonly glimmers: Glimmers = Glimmers.new(),
   pub readonly crumbs: List<Crumbs> = [],
@@ -63,10 +66,11 @@ pub fn Game.new(level: Level, energy: Energy) -> Game {
     exit: level.plan.exit,
     bat: Bat.new(level.plan.start, max(energy, bat.starting_energy)),
     moths: level.plan.moths.map(at => Moth.new(at)),
+    owls: level.owls.map(at => Owl.new(at)),
   }
 }
 
-pub fn Game.is_over(self) -> Bool { @stage is :escaped | :starved }
+pub fn Game.is_over(self) -> Bool { @stage is :escaped | :starved | :caught }
 
 pub fn Game.steer(edit self, way: Direction) {
   claim if (old self).is_over() {
@@ -169,13 +173,36 @@ pub fn Game.tick(edit self, edit rng: Rng) {
   }
 
   @feed()
+  move_owls(edit @owls, @cave, @rings)
+  has_escaped = echo.is_in_exit(@bat.at, @exit)
+  is_struck = not has_escaped and strike(edit @owls, edit @bat, @cave)
   record_echoes(edit @glimmers, @rings, @cave, @moths, @exit)
 
-  if echo.is_in_exit(@bat.at, @exit) {
+  if has_escaped {
     @stage = :escaped
   } else if @bat.energy == 0 {
-    @stage = :starved
+    @stage = if is_struck { :caught } else { :starved }
   }
+}
+
+fn move_owls(edit owls: [Owl], cave: Cave, rings: [Ring]) {
+  for edit owl in owls {
+    owl.fly(cave, rings)
+    owl.listen(cave, rings)
+  }
+}
+
+// Each owl that can strike does so. Returns whether any did.
+fn strike(edit owls: [Owl], edit prey: Bat, cave: Cave) -> Bool {
+  var is_struck = false
+  for edit owl in owls {
+    if owl.try_strike(cave, prey.at) {
+      prey.take_strike()
+      is_struck = true
+    }
+  }
+
+  is_struck
 }
 
 fn move_moths(edit moths: [Moth], cave: Cave, rings: [Ring], edit rng: Rng) {

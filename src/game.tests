@@ -278,3 +278,125 @@ test "a ring stays around the place of its call as the bat flies on, and ends at
 
   expect game.rings.is_empty() and game.bat.at.x > home.x + 2
 }
+
+// A game in a bare room, with sleeping owls at these offsets from the bat, and no moth.
+pub fn game_with_owls(offsets: [(Int, Int)], rocks: [Point] = [], energy: Energy = 600) -> Game {
+  start = Point { x: 20, y: 15 }
+  Game {
+    cave: room(80, 31, rocks.map(rock => start.offset(rock.x, rock.y))),
+    exit: Point { x: 75, y: 15 },
+    bat: Bat.new(start, energy),
+    moths: [],
+    owls: offsets.map(((dx, dy)) => Owl.new(start.offset(dx, dy))),
+  }
+}
+
+test "a click brings an owl, which strikes once from 3 cells away, 1.6 seconds later" {
+  var game = game_with_owls([(10, 0)])
+  game.call(:click)
+  game.run(47)
+  expect game.bat.energy == 600 - 47 and game.bat.ticks_dazed == 0
+  game.run(1)
+  expect game.bat.energy == 600 - 48 - 240 and game.bat.ticks_dazed > 0
+  game.run(180)
+  expect game.bat.energy == 600 - 228 - 240 and game.owls == [Owl.new(game.bat.at.offset(3, 0))]
+}
+
+test "a bat that clicks and flies off in silence leaves the owl asleep where it clicked" {
+  var game = game_with_owls([(-10, 0)])
+  clicked_at = game.bat.at
+  game.call(:click)
+  game.steer(:right)
+  game.run(120)
+  expect game.owls == [Owl.new(clicked_at)] and game.bat.energy == 600 - 120
+}
+
+test "an owl that a click doesn't reach sleeps on, even as the bat flies through it" {
+  var game = each(game_with_owls([(6, 0)], [Point { x: 3, y: 0 }]), game_with_owls([(13, 0)]))
+  owls = copy game.owls
+  game.call(:click)
+  game.run(40)
+  var has_met = false
+  for (way, cells) in [(Direction.up, 2), (:right, 5), (:down, 2), (:right, 10)] {
+    game.steer(way)
+    for _ in 0..cells {
+      game.run(4)
+      has_met = has_met or game.bat.at == owls[0].at
+    }
+  }
+
+  expect has_met and game.owls == owls and game.bat.energy == 600 - game.ticks
+}
+
+test "clicking five times a second doesn't hold an owl off" {
+  offset = each((10, 0), (-8, 6), (7, -7), (0, 10), (-12, 0), (9, 7))
+  var game = game_with_owls([offset])
+  while game.bat.ticks_dazed == 0 {
+    expect game.ticks < 90
+    game.call(:click)
+    game.run(1)
+  }
+
+  expect game.bat.energy == 600 - game.ticks - 240
+}
+
+test "an owl catches up with a bat that keeps clicking as it flies away" {
+  var game = game_with_owls([(-2, 0)])
+  game.steer(:right)
+  while game.bat.ticks_dazed == 0 {
+    expect game.ticks < 120
+    game.call(:click)
+    game.run(1)
+  }
+
+  // The strike doesn't stop the bat.
+  struck_at = game.bat.at
+  game.run(8)
+  expect game.bat.at == struck_at.offset(2, 0)
+}
+
+test "each owl strikes for itself, even from the bat's own cell" {
+  var game = game_with_owls([(0, 0), (1, 0)])
+  game.call(:click)
+  game.run(24)
+  expect game.bat.energy == 600 - 24
+  game.run(1)
+  expect game.bat.energy == 600 - 25 - 2 * 240
+}
+
+test "a cry that arrives on the tick of a strike beats it, and one that's a tick later doesn't" {
+  (delay, hurt) = each((23, 0), (24, 240))
+  var game = game_with_owls([(3, 0)])
+  game.call(:click)
+  game.run(delay + 1)
+  game.call(:cry)
+  game.run(10)
+  expect game.bat.energy == 600 - game.ticks - 30 - hurt
+}
+
+test "reaching the exit on the tick of a strike beats it" {
+  (exit_gap, stage, energy) = each((9, Stage.escaped, 200 - 28), (10, Stage.caught, 0))
+  var game = game_with_owls([(4, 0)], energy: 200)
+  game.exit = game.bat.at.offset(exit_gap, 0)
+  game.call(:click)
+  game.steer(:right)
+  game.run(28)
+  expect game.stage == stage and game.bat.energy == energy
+}
+
+test "a strike that leaves no energy ends the flight, and one that leaves any doesn't" {
+  (energy, stage) = each((48 + 240, Stage.caught), (48 + 241, Stage.starved))
+  var game = game_with_owls([(10, 0)], energy: energy)
+  game.call(:click)
+  game.run(60)
+  expect game.stage == stage and game.is_over()
+}
+
+test "owls and moths ignore each other" {
+  var game = game_with_owls([(10, 0)])
+  moths = [6, 10].map(dx => Moth.new(game.bat.at.offset(dx, 0)))
+  game.moths = copy moths
+  game.call(:click)
+  game.run(48)
+  expect game.moths == moths[..] and game.bat.energy == 600 - 48 - 240
+}

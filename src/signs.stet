@@ -75,6 +75,12 @@ pub fn draw_notice(edit frame: Frame, app: App) {
       "Too hungry to fly. Press Enter to start over, or Q to quit.",
       hurt_light,
     )
+    :caught => put_centered(
+      edit frame,
+      row,
+      "An owl got you. Press Enter to start over, or Q to quit.",
+      hurt_light,
+    )
   }
 }
 
