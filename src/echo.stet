@@ -2,30 +2,35 @@
 import ./cave { Cave }
 import ./geometry { Point }
 import ./moth { Moth }
+import ./owl { Owl }
 import ./sound { Ring, has_arrived, is_exposed_rock, is_in_band }
 
-// An echo lasts for `lifetime` ticks.
+// An echo lasts for `lifetime` ticks. An idle owl is one that's asleep or dazed.
 pub table Thing | lifetime: Int {
   rock          | 105
   moth          | 90
   exit          | 150
+  idle_owl      | 90
+  hunting_owl   | 90
 }
+
+pub fn Thing.is_owl(self) -> Bool { self is :idle_owl | :hunting_owl }
 
 pub data Echo { thing: Thing, age: Size = 0 }
 
 // The exit is a disc.
 pub fn is_in_exit(at: Point, exit: Point) -> Bool { at.squared_distance(exit) <= 5 }
 
-// An echo belongs to a cell and not to a moth, so it stays behind when the moth flees.
+// An echo belongs to a cell and not to a moth or an owl, so it stays behind when they fly off.
 pub type Glimmers { pub readonly echoes: Map<Point, Echo> = Map() }
 
 pub fn Glimmers.new() -> Glimmers { Glimmers {} }
 
 // Notes what's in each cell that the ring is touching. Where that's empty air, any older echo goes.
-pub fn Glimmers.record(edit self, ring: Ring, cave: Cave, moths: [Moth], exit: Point) {
+pub fn Glimmers.record(edit self, ring: Ring, cave: Cave, moths: [Moth], owls: [Owl], exit: Point) {
   claim every at: Point {
     if is_touching(ring, cave, at) {
-      is_true_now(@echoes.get(at), cave, moths, exit, at)
+      is_true_now(@echoes.get(at), cave, moths, owls, exit, at)
     } else {
       @echoes.get(at) == (old @echoes).get(at)
     }
@@ -35,7 +40,7 @@ pub fn Glimmers.record(edit self, ring: Ring, cave: Cave, moths: [Moth], exit: P
   for done, at in cells {
     invariant every cell: Point {
       if cells[..done].has(cell) and is_touching(ring, cave, cell) {
-        is_true_now(@echoes.get(cell), cave, moths, exit, cell)
+        is_true_now(@echoes.get(cell), cave, moths, owls, exit, cell)
       } else {
         @echoes.get(cell) == (old @echoes).get(cell)
       }
@@ -44,7 +49,11 @@ pub fn Glimmers.record(edit self, ring: Ring, cave: Cave, moths: [Moth], exit: P
     if ring.strikes(cave, at) {
       @echoes[at] = Echo { thing: :rock }
     } else if ring.reaches(cave, at) {
-      if moths.any(moth => moth.at == at) {
+      if owls.any(owl => owl.at == at and owl.is_hunting()) {
+        @echoes[at] = Echo { thing: :hunting_owl }
+      } else if owls.any(owl => owl.at == at) {
+        @echoes[at] = Echo { thing: :idle_owl }
+      } else if moths.any(moth => moth.at == at) {
         @echoes[at] = Echo { thing: :moth }
       } else if is_in_exit(at, exit) {
         @echoes[at] = Echo { thing: :exit }
@@ -60,21 +69,33 @@ pub spec fn is_touching(ring: Ring, cave: Cave, at: Point) -> Bool {
 }
 
 // Whether this is a new echo of what's really in the cell, or is none for a cell that's empty.
-pub spec fn is_true_now(echo: Echo?, cave: Cave, moths: [Moth], exit: Point, at: Point) -> Bool {
+pub spec fn is_true_now(
+  echo: Echo?,
+  cave: Cave,
+  moths: [Moth],
+  owls: [Owl],
+  exit: Point,
+  at: Point,
+) -> Bool {
   has_moth = any moth in moths { moth.at == at }
-  heard = echo else return cave.is_open(at) and not has_moth and not is_in_exit(at, exit)
+  has_owl = any owl in owls { owl.at == at }
+  has_hunter = any owl in owls { owl.at == at and owl.state is :hunting(_) }
+  heard =
+    echo else return cave.is_open(at) and not has_moth and not has_owl and not is_in_exit(at, exit)
   heard.age == 0 and could_be_at(heard.thing, cave, exit, at) and match heard.thing {
     :rock => true
-    :moth => has_moth
-    :exit => not has_moth
+    :hunting_owl => has_hunter
+    :idle_owl => has_owl and not has_hunter
+    :moth => has_moth and not has_owl
+    :exit => not has_moth and not has_owl
   }
 }
 
-// Rock and the exit never move, and a moth is always in the air.
+// Rock and the exit never move, and moths and owls are always in the air.
 pub spec fn could_be_at(thing: Thing, cave: Cave, exit: Point, at: Point) -> Bool {
   match thing {
     :rock => not cave.is_open(at)
-    :moth => cave.is_open(at)
+    :moth | :idle_owl | :hunting_owl => cave.is_open(at)
     :exit => cave.is_open(at) and is_in_exit(at, exit)
   }
 }

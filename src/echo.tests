@@ -6,13 +6,17 @@ const exit = Point { x: 12, y: 15 }
 const perch = Point { x: 13, y: 10 }
 
 // Lets a click spread as far as it goes.
-fn Glimmers.click(edit self, cave: Cave, moths: [Moth]) {
+fn Glimmers.click(edit self, cave: Cave, moths: [Moth], owls: [Owl] = []) {
   var rings: List<Ring> = [Ring.new(:click, caller)]
   while not rings.is_empty() {
     @fade()
     sound.spread(edit rings)
-    for ring in rings { @record(ring, cave, moths, exit) }
+    for ring in rings { @record(ring, cave, moths, owls, exit) }
   }
+}
+
+pub fn glimmers_of(things: [(Point, Thing)]) -> Glimmers {
+  Glimmers { echoes: Map.of(things, ((at, thing)) => (at, Echo { thing })) }
 }
 
 fn Glimmers.thing_at(self, at: Point) -> Thing? { @echoes.get(at)?.thing }
@@ -30,6 +34,15 @@ test "a moth behind a pillar leaves no echo" {
   var glimmers = Glimmers.new()
   glimmers.click(room(40, 21, [Point { x: 9, y: 10 }]), [Moth.new(perch)])
   expect glimmers.thing_at(perch) is none
+}
+
+test "an owl's echo takes the place of a moth's or the exit's, and it doesn't block the sound" {
+  var glimmers = Glimmers.new()
+  beyond = perch.offset(2, 0)
+  moths = [Moth.new(perch), Moth.new(beyond)]
+  glimmers.click(room(40, 21), moths, [Owl.new(perch), Owl.new(exit)])
+  expect glimmers.thing_at(perch) == some(:idle_owl) and glimmers.thing_at(exit) == some(:idle_owl)
+  expect glimmers.thing_at(beyond) == some(:moth)
 }
 
 test "a later ring wipes the echo of a moth that has left" {

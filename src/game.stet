@@ -151,7 +151,7 @@ pub fn Game.tick(edit self, edit rng: Rng) {
   claim if old @stage is :flying {
     every at: Point {
       if @rings.any(ring => is_touching(ring, @cave, at)) {
-        is_true_now(@glimmers.echoes.get(at), @cave, @moths, @exit, at)
+        is_true_now(@glimmers.echoes.get(at), @cave, @moths, @owls, @exit, at)
       }
     }
   }
@@ -176,7 +176,7 @@ pub fn Game.tick(edit self, edit rng: Rng) {
   move_owls(edit @owls, @cave, @rings)
   has_escaped = echo.is_in_exit(@bat.at, @exit)
   is_struck = not has_escaped and strike(edit @owls, edit @bat, @cave)
-  record_echoes(edit @glimmers, @rings, @cave, @moths, @exit)
+  record_echoes(edit @glimmers, @rings, @cave, @moths, @owls, @exit)
 
   if has_escaped {
     @stage = :escaped
@@ -230,10 +230,17 @@ spec fn has_heeded(before: Moth, after: Moth, cave: Cave, rings: [Ring]) -> Bool
   }
 }
 
-fn record_echoes(edit glimmers: Glimmers, rings: [Ring], cave: Cave, moths: [Moth], exit: Point) {
+fn record_echoes(
+  edit glimmers: Glimmers,
+  rings: [Ring],
+  cave: Cave,
+  moths: [Moth],
+  owls: [Owl],
+  exit: Point,
+) {
   claim every at: Point {
     if rings.any(ring => is_touching(ring, cave, at)) {
-      is_true_now(glimmers.echoes.get(at), cave, moths, exit, at)
+      is_true_now(glimmers.echoes.get(at), cave, moths, owls, exit, at)
     } else {
       glimmers.echoes.get(at) == (old glimmers).echoes.get(at)
     }
@@ -242,13 +249,13 @@ fn record_echoes(edit glimmers: Glimmers, rings: [Ring], cave: Cave, moths: [Mot
   for done, ring in rings {
     invariant every at: Point {
       if rings[..done].any(earlier => is_touching(earlier, cave, at)) {
-        is_true_now(glimmers.echoes.get(at), cave, moths, exit, at)
+        is_true_now(glimmers.echoes.get(at), cave, moths, owls, exit, at)
       } else {
         glimmers.echoes.get(at) == (old glimmers).echoes.get(at)
       }
     }
 
-    glimmers.record(ring, cave, moths, exit)
+    glimmers.record(ring, cave, moths, owls, exit)
   }
 }
 

@@ -124,7 +124,10 @@ fn expect_fair_tick(before: Game, after: Game) {
     } else {
       expect is_heard(after, at)
       expect (heard.thing is :rock) == not after.cave.is_open(at)
-      expect (heard.thing is :moth) == after.moths.any(moth => moth.at == at)
+      owls = after.owls.filter(owl => owl.at == at)
+      expect heard.thing.is_owl() == not owls.is_empty()
+      expect (heard.thing is :hunting_owl) == owls.any(owl => owl.is_hunting())
+      expect (heard.thing is :moth) == (owls.is_empty() and after.moths.any(moth => moth.at == at))
     }
   }
 
@@ -133,6 +136,7 @@ fn expect_fair_tick(before: Game, after: Game) {
     if heard.thing is :moth and after.glimmers.echoes.get(at)?.thing != some(:moth) {
       expect heard.age + 1 == heard.thing.lifetime
         or after.crumbs.has(Crumbs { at })
+        or (is_heard(after, at) and after.owls.any(owl => owl.at == at))
         or after.rings.any(ring => {
           ring.is_passing(at)
             and (ring.radius == 1 or not at.is_within(ring.radius - 1, ring.origin))
@@ -291,6 +295,18 @@ pub fn game_with_owls(offsets: [(Int, Int)], rocks: [Point] = [], energy: Energy
   }
 }
 
+pub fn game_with_echoes(things: [(Point, echo.Thing)]) -> Game {
+  Game { ..game_with_owls([]), glimmers: echo.glimmers_of(things) }
+}
+
+fn Game.owl_echoes(self) -> List<(Point, echo.Thing)> {
+  @glimmers.echoes.filter_map((at, heard) => if heard.thing.is_owl() {
+    some((at, heard.thing))
+  } else {
+    none
+  })
+}
+
 test "a click brings an owl, which strikes once from 3 cells away, 1.6 seconds later" {
   var game = game_with_owls([(10, 0)])
   game.call(:click)
@@ -304,10 +320,16 @@ test "a click brings an owl, which strikes once from 3 cells away, 1.6 seconds l
 
 test "a bat that clicks and flies off in silence leaves the owl asleep where it clicked" {
   var game = game_with_owls([(-10, 0)])
-  clicked_at = game.bat.at
+  (clicked_at, perch) = (game.bat.at, game.owls[0].at)
   game.call(:click)
   game.steer(:right)
-  game.run(120)
+  for tick in 1..=120 {
+    game.run(1)
+
+    // The ring takes two ticks to pass, and the glimmer lasts for 90 from the second.
+    expect game.owl_echoes() == if 10 <= tick <= 100 { [(perch, :hunting_owl)] } else { [] }
+  }
+
   expect game.owls == [Owl.new(clicked_at)] and game.bat.energy == 600 - 120
 }
 
@@ -316,6 +338,7 @@ test "an owl that a click doesn't reach sleeps on, even as the bat flies through
   owls = copy game.owls
   game.call(:click)
   game.run(40)
+  expect game.owl_echoes().is_empty()
   var has_met = false
   for (way, cells) in [(Direction.up, 2), (:right, 5), (:down, 2), (:right, 10)] {
     game.steer(way)
@@ -399,4 +422,48 @@ test "owls and moths ignore each other" {
   game.call(:click)
   game.run(48)
   expect game.moths == moths[..] and game.bat.energy == 600 - 48 - 240
+}
+
+test "a ring that meets or overtakes a flying owl shows it once, and the glimmer stays" {
+  offset = each((11, 0), (-8, 8), (-11, 2), (5, -10))
+  var game = game_with_owls([offset])
+  game.call(:click)
+  game.steer(:right)
+  game.run(each(28..44))
+  game.glimmers = Glimmers.new()
+  game.call(each(Call.all))
+  var found = List<Point>()
+  for _ in 0..40 {
+    game.run(1)
+    for (at, _) in game.owl_echoes() { found.push_unique(at) }
+    expect found.size <= 1 and game.owl_echoes().size == found.size
+  }
+}
+
+test "among pillars, owls keep to the air, and only fly toward clicks that they heard" (seed: Int) {
+  var rng = random.new(seed)
+  spots = rng.sample(Point { x: 0, y: 0 }.square(9).filter(at => at.x != 0 or at.y != 0), 24)
+  var game = game_with_owls(spots[..4].map(at => (at.x, at.y)), spots[4..], 1200)
+  var goals: [Point?; 4] = [none; 4]
+  game.call(:click)
+  for _ in 0..150 {
+    if rng.chance(0.1) { game.steer(Direction.all[rng.below(4)]) }
+    if rng.chance(0.1) {
+      game.call(if rng.chance(0.1) { Call.cry } else { Call.click })
+    }
+
+    before = copy game
+    game.tick(edit rng)
+    if game.stage is not :flying { break }
+    expect_fair_tick(before, game)
+    for i, owl in game.owls {
+      from = before.owls[i].at
+      expect game.cave.is_open(owl.at) and owl.at.is_within(1, from)
+      expect owl.at == from
+        or (goals[i] is some(goal) and owl.at.squared_distance(goal) < from.squared_distance(goal))
+      for ring in game.rings {
+        if ring.call is :click and ring.reaches(game.cave, owl.at) { goals[i] = ring.origin }
+      }
+    }
+  }
 }

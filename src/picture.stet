@@ -17,12 +17,14 @@ pub const exit_light = Light { red: 90, green: 255, blue: 140 }
 pub const bat_light = Light { red: 255, green: 190, blue: 235 }
 pub const hurt_light = Light { red: 255, green: 70, blue: 60 }
 pub const wing_light = Light { red: 200, green: 110, blue: 220 }
+const idle_owl_light = Light { red: 190, green: 190, blue: 190 }
 const flash_light = Light { red: 235, green: 250, blue: 255 }
 const rock_light = Light { red: 95, green: 160, blue: 215 }
 const cry_light = Light { red: 50, green: 80, blue: 200 }
 const click_light = Light { red: 10, green: 125, blue: 135 }
 
 pub const moth_mark = "ж"
+pub const owl_mark = "Ö"
 const exit_mark = "▒"
 const ring_mark = "·"
 
@@ -62,6 +64,11 @@ fn Picture.place_of(self, at: Point) -> (Int, Int) {
 }
 
 fn Picture.is_upper(self, at: Point) -> Bool { (at.y - @corner.y).floor_mod(2) == 0 }
+
+// The cell that shares a character with this one.
+fn Picture.other_half(self, at: Point) -> Point {
+  at.step(if @is_upper(at) { :down } else { :up })
+}
 
 fn Picture.paint(edit self, at: Point, light: Light) {
   claim every game: Game {
@@ -113,6 +120,9 @@ fn Picture.of(game: Game, corner: Point, shading: Shading) -> Picture {
   }
 
   picture.add_bat(game, shading)
+
+  // These go over the bat, which would otherwise hide an owl that got it from close by.
+  if game.is_over() { picture.add_owls(game) }
   picture
 }
 
@@ -150,6 +160,8 @@ spec fn may_be_lit(at: Point, game: Game) -> Bool {
 
 spec fn may_be_marked(at: Point, mark: Str, game: Game) -> Bool {
   (mark == moth_mark and has_echo_of(:moth, at, game))
+    or (mark == owl_mark
+      and (has_echo_of(:idle_owl, at, game) or has_echo_of(:hunting_owl, at, game)))
     or (mark == exit_mark and has_echo_of(:exit, at, game))
     or (mark == ring_mark and has_ring_in(at, game))
 }
@@ -223,8 +235,8 @@ fn Picture.add_echoes(edit self, game: Game, shading: Shading) {
     if heard.thing is :rock { @paint(at, glimmer(rock_light.dimmed(grain(at)), heard)) }
   }
 
-  // The exit and then the moths go later, so that a cell which shares their character doesn't paint
-  // over their marks.
+  // The exit, the moths and then the owls go later, so that a cell which shares their character
+  // doesn't paint over their marks.
   for at, heard in game.glimmers.echoes {
     if heard.thing is :exit {
       @add_exit(at, game.exit, glimmer(exit_light, heard), shading)
@@ -233,6 +245,16 @@ fn Picture.add_echoes(edit self, game: Game, shading: Shading) {
 
   for at, heard in game.glimmers.echoes {
     if heard.thing is :moth { @mark(at, moth_mark, glimmer(moth_light, heard)) }
+  }
+
+  for at, heard in game.glimmers.echoes {
+    // The bat's body would cover the mark, which by then would have wiped the cell beside it.
+    if not heard.thing.is_owl() or @place_of(at) == @place_of(game.bat.at) { continue }
+    if heard.thing is :hunting_owl {
+      @mark(at, owl_mark, glimmer(hurt_light, heard))
+    } else if game.glimmers.echoes.get(@other_half(at))?.thing != some(:hunting_owl) {
+      @mark(at, owl_mark, glimmer(idle_owl_light, heard))
+    }
   }
 }
 
@@ -244,10 +266,12 @@ fn Picture.add_exit(edit self, at: Point, exit: Point, light: Light, shading: Sh
   }
 }
 
-// An echo flashes white, settles to its own color, and then fades to black ever faster.
+// An echo flashes white, settles to its own color, and then fades to black ever faster. An owl's
+// doesn't flash, since its color is a warning, and quick clicks would keep it white.
 fn glimmer(light: Light, heard: Echo) -> Light {
   flash_ticks = 8
   if heard.age < flash_ticks {
+    if heard.thing.is_owl() { return light }
     return flash_light.toward(light, 100 * heard.age / flash_ticks)
   }
 
@@ -275,13 +299,23 @@ fn Picture.add_whole_cave(edit self, game: Game, shading: Shading) {
   for moth in game.moths { @mark(moth.at, moth_mark, moth_light) }
 }
 
-// Paints a wing or a crumb, unless that would hide an echo or change its color. A moth's echo takes
-// up a whole character, and with few colors, so does any other.
+fn Picture.add_owls(edit self, game: Game) {
+  hunters = game.owls.filter(owl => owl.is_hunting()).map(owl => @place_of(owl.at))
+  for owl in game.owls {
+    @mark(
+      owl.at,
+      owl_mark,
+      if hunters.has(@place_of(owl.at)) { hurt_light } else { idle_owl_light },
+    )
+  }
+}
+
+// Paints a wing or a crumb, unless that would hide an echo or change its color. The echo of a moth
+// or an owl takes up a whole character, and with few colors, so does any other.
 fn Picture.add_trimming(edit self, at: Point, light: Light, game: Game, shading: Shading) {
   if game.glimmers.echoes.has(at) { return }
-  other_half = at.step(if @is_upper(at) { :down } else { :up })
-  if game.glimmers.echoes.get(other_half) is some(heard)
-      and (heard.thing is :moth or shading is :coarse) {
+  if game.glimmers.echoes.get(@other_half(at)) is some(heard)
+      and (heard.thing is :moth or heard.thing.is_owl() or shading is :coarse) {
     return
   }
 

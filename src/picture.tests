@@ -1,6 +1,7 @@
 import random
 import extra/tui
 import ./echo { Thing }
+import ./game as games
 import ./level { Level }
 import ./sound { Call }
 
@@ -137,6 +138,8 @@ fn echo_light(game: Game, at: Point, thing: Thing) -> Light? {
     :rock => glimmer(rock_light.dimmed(grain(at)), heard)
     :moth => glimmer(moth_light, heard)
     :exit => glimmer(exit_light, heard)
+    :idle_owl => glimmer(idle_owl_light, heard)
+    :hunting_owl => glimmer(hurt_light, heard)
   }
 }
 
@@ -184,8 +187,11 @@ fn is_brightest_echo(game: Game, cells: [Point], thing: Thing, light: Light) -> 
 // Whether a character is right for its two cells. Only a mark or the bat may hide one of them.
 fn is_right_glyph(game: Game, cells: [Point], glyph: Glyph, shading: Shading) -> Bool {
   has_bat = cells.has(game.bat.at)
-  if not has_bat and cells.any(at => has_echo(game, at, :moth)) {
-    return glyph.char == 'ж' and is_brightest_echo(game, cells, :moth, glyph.color)
+  mark = [(Thing.hunting_owl, 'Ö'), (Thing.idle_owl, 'Ö'), (Thing.moth, 'ж')].first_where(
+    ((thing, _)) => cells.any(at => has_echo(game, at, thing))
+  )
+  if not has_bat and mark is some((thing, char)) {
+    return glyph.char == char and is_brightest_echo(game, cells, thing, glyph.color)
   }
 
   if shading is :coarse and not has_bat {
@@ -211,8 +217,8 @@ fn is_right_glyph(game: Game, cells: [Point], glyph: Glyph, shading: Shading) ->
 
   cells.all(at => {
     light = glyph.half(at == cells[0]) else return false
-    may_be_hidden =
-      has_bat and at != game.bat.at and (shading is :coarse or has_echo(game, at, :moth))
+    is_marked = [Thing.moth, :idle_owl, :hunting_owl].any(thing => has_echo(game, at, thing))
+    may_be_hidden = has_bat and at != game.bat.at and (shading is :coarse or is_marked)
     is_right_light(game, at, light, shading) or (may_be_hidden and light == black)
   })
 }
@@ -275,7 +281,7 @@ fn tour(seed: Int, size: (Int, Int), shading: Shading, straying: F64) -> Tour {
 test "as the bat flies, eats and scrolls the view, every cell is drawn as what was heard there" {
   shading = each(Shading.all)
   tours = [1, 2, 3, 4].map(seed => tour(seed, (25, 9), shading, 0.0))
-  expect tours.all(flown => flown.corners.size > 10) and tours.any(flown => flown.things.size == 3)
+  expect tours.all(flown => flown.corners.size > 10) and tours.any(flown => flown.things.size == 5)
   expect tours.sum(flown => flown.moths_eaten) >= 2
 }
 
@@ -376,6 +382,10 @@ test "once its flash is over, an echo keeps its own hue for as long as it lasts"
           expect glimmer(moth_light, heard) is Light { red, green, blue } and red > green > blue
         :exit =>
           expect glimmer(exit_light, heard) is Light { red, green, blue } and green > blue > red
+        :idle_owl => expect glimmer(idle_owl_light, heard) is Light { red, green, blue }
+          and red == green == blue
+        :hunting_owl => expect glimmer(hurt_light, heard) is Light { red, green, blue }
+          and red > 3 * Int(max(green, blue))
       }
     }
   }
@@ -389,4 +399,50 @@ test "with few colors, a ring is drawn as dots on every side of the bat" {
   way = each(Direction.all)
   at = game.bat.at.offset(3 * way.dx, 3 * way.dy)
   expect screen[at.y / 2][at.x].char == '·'
+}
+
+// The number by which a terminal with 16 colors is told to write in this light.
+fn color_in_16(light: Light) -> Text {
+  codes = tui.format_runs([tui.Run { text: "Ö", style: light.style() }], :ansi16)
+  codes.split(';').get(1) else panic("it has no color")
+}
+
+test "in 16 colors, an owl's echo is red or gray from its first tick, until it fades to black" {
+  for age in 0..90 {
+    red = color_in_16(glimmer(hurt_light, Echo { thing: :hunting_owl, age }))
+    gray = color_in_16(glimmer(idle_owl_light, Echo { thing: :idle_owl, age }))
+    expect red is "31" | "91" or (age > 75 and red == "30")
+    expect gray is "37" | "90" or (age > 75 and gray == "30")
+  }
+}
+
+// The character that shows a cell, on a screen that just fits a cave of 80 by 31.
+fn glyph_at(game: Game, at: Point, shading: Shading) -> Glyph {
+  glyphs(drawn(game, (80, 16), shading))[at.y / 2][at.x]
+}
+
+test "in one character, an owl's echo shows over a moth's, and a hunting owl's over an idle one's" {
+  (upper, lower) = (Point { x: 10, y: 10 }, Point { x: 10, y: 11 })
+  (first, second) = each((upper, lower), (lower, upper))
+  (shown, light, hidden) = each(
+    (Thing.idle_owl, idle_owl_light, Thing.moth),
+    (Thing.hunting_owl, hurt_light, Thing.moth),
+    (Thing.hunting_owl, hurt_light, Thing.idle_owl),
+  )
+  game = games.game_with_echoes([(first, shown), (second, hidden)])
+  expect glyph_at(game, upper, each(Shading.all)) is Glyph { char: 'Ö', color, .. }
+    and color == light
+}
+
+test "the cave that's shown at the end has its owls, even one that's on top of the bat" {
+  offset = each((0, 0), (0, -1), (1, -1), (-1, 0), (3, 0))
+  var game = games.game_with_owls([offset, (30, 5)], energy: 750)
+  game.call(:click)
+  run(edit game, 750)
+  shading = each(Shading.all)
+  expect game.is_over()
+  for owl in game.owls {
+    expect glyph_at(game, owl.at, shading) is Glyph { char: 'Ö', color, .. }
+      and color == idle_owl_light
+  }
 }
