@@ -147,8 +147,13 @@ test "a seed gives the same owls however cave 1 was played" {
   expect noisy.current().owls == quiet.current().owls
 }
 
+// An app that's waiting at the start of this game.
+pub fn app_with(current: Game, depth: Depth = 2, moths_eaten: Size = 0) -> App {
+  App { ..App.new(3), game: current, depth, moths_in_earlier_caves: moths_eaten }
+}
+
 test "after an owl gets the bat, it starts over" {
-  var app = App { ..App.new(3), game: game.game_with_owls([(10, 0)], energy: 180), depth: 2 }
+  var app = app_with(game.game_with_owls([(10, 0)], energy: 180))
   app.call(:click)
   for _ in 0..48 { app.tick() }
   expect app.current().stage is :caught and not app.is_run_under_way()

@@ -72,6 +72,8 @@ pub fn Game.new(level: Level, energy: Energy) -> Game {
 
 pub fn Game.is_over(self) -> Bool { @stage is :escaped | :starved | :caught }
 
+pub fn Game.is_bat_hunted(self) -> Bool { not @is_over() and @owls.any(owl => owl.is_hunting()) }
+
 pub fn Game.steer(edit self, way: Direction) {
   claim if (old self).is_over() {
     identical(self, old self)

@@ -10,6 +10,7 @@ const text_light = Light { red: 200, green: 200, blue: 200 }
 const hint_light = Light { red: 130, green: 130, blue: 130 }
 
 const gauge_width = 12
+const min_gauge_width = 4
 const hungry_energy = 8 * ticks_per_second
 
 pub fn draw_status(edit frame: Frame, app: App) {
@@ -17,13 +18,28 @@ pub fn draw_status(edit frame: Frame, app: App) {
   current = app.game else return
   energy = current.bat.energy
   energy_light = if energy <= hungry_energy { hurt_light } else { moth_light }
-  filled = (energy * gauge_width).ceil_div(bat.full_energy)
-  frame.put(0, 0, " energy {seconds(energy).pad_start(3)} ", text_light.style())
+  energy_text = " energy {seconds(energy).pad_start(3)} "
+  cave_text = "  cave {app.depth}"
+  exit_text = "  exit {arrow(current.bat.at, current.exit)}"
+  warning = if current.is_bat_hunted() { "  Owl!" } else { "" }
+
+  // On a narrow screen, the gauge shrinks and then the score goes, so that the rest stays in view.
+  room = frame.columns - "{energy_text}{cave_text}{exit_text}{warning}".char_count()
+  var score = "  {picture.moth_mark} {app.moths_eaten()}"
+  if room - score.char_count() < min_gauge_width { score = "" }
+  width = (room - score.char_count()).clamp(0, gauge_width)
+  filled = (energy * width).ceil_div(bat.full_energy)
+
+  frame.put(0, 0, energy_text, text_light.style())
   frame.append("━".repeat(filled), energy_light.style())
-  frame.append("─".repeat(gauge_width - filled), hint_light.dimmed(60).style())
-  frame.append("  cave {app.depth}  {picture.moth_mark} {app.moths_eaten()}", text_light.style())
-  frame.append("  exit {arrow(current.bat.at, current.exit)}", exit_light.style())
-  frame.append("  Space cry  C click  P pause", hint_light.style())
+  frame.append("─".repeat(width - filled), hint_light.dimmed(60).style())
+  frame.append("{cave_text}{score}", text_light.style())
+  frame.append(exit_text, exit_light.style())
+  if warning.is_empty() {
+    frame.append("  Space cry  C click  P pause", hint_light.style())
+  } else {
+    frame.append(warning, hurt_light.style())
+  }
 }
 
 // The nearest of eight arrows to the straight line between two cells.

@@ -333,3 +333,100 @@ test "when no run is under way, Y does nothing, and one Q or Esc quits" {
   player.press(each("q", "Q", "\x1b"))
   expect player.session.has_quit()
 }
+
+// A player whose bat is 10 cells from a sleeping owl.
+fn player_near_owl(energy: Int = 600) -> Player {
+  Player { app: app.app_with(game.game_with_owls([(10, 0)], energy: energy)) }
+}
+
+type Hue = red | gray
+
+// The hue of each place where the screen has this text.
+fn Player.hues_of(edit self, text: Str) -> List<Hue> {
+  @frame().runs().flat_map(row => row.filter(run => run.text.contains(text))).map(run => {
+    :rgb(r, g, b) = run.style.color else panic("it has the terminal's own color")
+    expect (r == g and g == b) or r > 3 * Int(max(g, b))
+    if r == g { Hue.gray } else { Hue.red }
+  })
+}
+
+fn Player.status(edit self) -> Text { @frame().text().lines().last() else panic("it's blank") }
+
+test "a red owl and a warning show when a click gets there, and the warning goes at the strike" {
+  var player = player_near_owl()
+  player.press("c")
+  player.wait(9)
+  expect not player.sees("Ö") and not player.sees("Owl!") and player.sees("P pause")
+  player.wait(1)
+  expect player.hues_of("Ö") == [:red] and player.hues_of("Owl!") == [:red]
+  expect player.status().trim() == "energy 20s ━━━━━━──────  cave 2  ж 0  exit →  Owl!"
+  player.wait(37)
+  expect player.sees("Owl!") and player.sees("energy 19s")
+  player.wait(1)
+  expect not player.sees("Owl!") and player.sees("energy 11s") and player.sees("P pause")
+  expect player.hues_of("▄").has(:red) or player.hues_of("▀").has(:red)
+}
+
+test "a cry turns the owl gray and ends the warning, and clicks only wake it once its daze is over" {
+  var player = player_near_owl()
+  perch = player.game().owls[0].at
+  player.press("c")
+  player.wait(15)
+  player.press(" ")
+  player.wait(10)
+  expect player.hues_of("Ö") == [:gray] and not player.sees("Owl!")
+  player.wait(50)
+  player.press("c")
+  player.wait(10)
+  expect player.hues_of("Ö") == [:gray] and not player.sees("Owl!")
+  expect player.game().glimmers.echoes[perch].age == 0
+  player.wait(110)
+  player.press("c")
+  player.wait(10)
+  expect player.hues_of("Ö") == [:red] and player.sees("Owl!") and player.game().owls[0].at == perch
+}
+
+test "an owl stops for the question or a pause, and then flies on and ends the run" {
+  var player = player_near_owl(180)
+  perch = player.game().owls[0].at
+  player.press("c")
+  player.wait(40)
+  before = player.game()
+  expect before.owls[0].at == perch.offset(-3, 0)
+  player.press(each("q", "p"))
+  player.wait(300)
+  player.press("p")
+  expect player.game() == before
+  player.wait(8)
+  expect player.sees("An owl got you. Press Enter to start over, or Q to quit.")
+  expect player.hues_of("Ö") == [:gray]
+
+  // The room's ceiling is in the lower halves of a row.
+  expect player.sees("▄".repeat(80))
+  player.press("q")
+  expect player.session.has_quit()
+}
+
+test "the warning goes when the flight ends, though the owl was still hunting" {
+  var player = player_near_owl(20)
+  player.press("c")
+  player.wait(20)
+  expect player.sees("Too hungry") and player.hues_of("Ö") == [:red] and not player.sees("Owl!")
+}
+
+test "from 40 columns up, the status line has the energy, the cave, the arrow and any warning" {
+  (depth, moths) = each((2, 0), (12, 57), (12, 130), (1000, 9999))
+  var calm = Player { app: app.app_with(game.game_with_owls([(10, 0)]), depth, moths) }
+  var hunted = Player { app: calm.app }
+  hunted.press("c")
+  hunted.wait(10)
+  for columns in 40..=64 {
+    calm.session.resize((columns, 24))
+    hunted.session.resize((columns, 24))
+    for text in ["energy 20s", "cave {depth} ", "exit →"] {
+      expect calm.status().contains(text) and hunted.status().contains(text)
+    }
+
+    expect hunted.status().contains("Owl!") and not calm.status().contains("Owl!")
+  }
+}
