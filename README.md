@@ -11,20 +11,31 @@ cave.
 | Key | What it does |
 |-|-|
 | Arrows, or W A S D | Fly that way until you steer again. Steer backward to hover. |
-| Space | Cry. It shows a whole chamber, and scatters the moths that it reaches. |
-| C or K | Click. It shows what's near, and only frightens a moth that you're almost on. |
+| Space | Cry. It shows a whole chamber, scatters the moths that it reaches, and dazes the owls. |
+| C or K | Click. It shows what's near, and only frightens a moth that you're almost on, but it draws owls. |
 | Enter | Begin, go on to the next cave, or start over. |
 | P | Pause. |
 | Q or Esc | Quit. During a run, it stops time and asks first: Y quits, and P or Enter goes on. |
 | Ctrl-C | Quit at once, anywhere. |
 
-A run lasts from your first move or call in cave 1 until the bat starves, pauses and the waits
-between caves included. At any other time, one Q or Esc quits.
+A run lasts from your first move or call in cave 1 until the bat starves or an owl gets it, pauses
+and the waits between caves included. At any other time, one Q or Esc quits.
 
 Energy is shown in seconds of flight. A moth gives 9, a cry costs 1, a crash costs 4, and clicks are
 free. The arrow on the status line points straight at the exit, whatever rock is in between. A
 glimmer shows where a moth was when your ring passed, which after a cry isn't where it is.
 
+## Owls
+Cave 2 has an owl, and every second cave adds another, up to four. A ring shows one as `Ö`, which is
+red if it's hunting, and otherwise gray. While any is hunting, the status line says "Owl!".
+- **A click** that reaches a sleeping owl sets it hunting. It waits 0.8 seconds, flies straight to
+  where you clicked at twice your speed, and falls asleep there. So click, and then move.
+- **A strike** costs 8 seconds of energy, and ends the run if that leaves none. It comes when a
+  hunting owl's wait is over, and it's within 3 cells of you with no rock between.
+- **A cry** that reaches an owl dazes it for 4 seconds, and it forgets its hunt. So does its own
+  strike. An owl that's asleep or dazed is harmless, even if you fly through it.
+
+## The terminal
 It needs a Unicode terminal, and looks best in full color at 80 by 24 or more.
 
 ## What's proved

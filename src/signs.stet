@@ -72,12 +72,7 @@ pub fn draw_notice(edit frame: Frame, app: App) {
   }
 
   match current.stage {
-    :roosting => put_centered(
-      edit frame,
-      row,
-      "Cave {app.depth}. Press Space to cry out, and an arrow to fly.",
-      text_light,
-    )
+    :roosting => put_centered(edit frame, row, "Cave {app.depth}. {advice(app.depth)}", text_light)
     :flying => {}
     :escaped => put_centered(
       edit frame,
@@ -98,6 +93,11 @@ pub fn draw_notice(edit frame: Frame, app: App) {
       hurt_light,
     )
   }
+}
+
+table advice(depth: Int) -> Str {
+  2    => "Owls hunt by your clicks. Press Space to daze them."
+  else => "Press Space to cry out, and an arrow to fly."
 }
 
 const emblem = [
@@ -124,6 +124,7 @@ fn draw_title(edit frame: Frame) {
   for line in instructions { lines.push((line, text_light)) }
   lines.push(("", text_light))
   lines.push(("Eat moths {picture.moth_mark} to keep flying, and keep off the rock.", moth_light))
+  lines.push(("Owls {picture.owl_mark} hunt by your clicks. A cry dazes them.", hurt_light))
   lines.push(("Find the green exit. The arrow points toward it.", exit_light))
   lines.push(("", text_light))
   lines.push(("Press Enter to begin", bat_light))

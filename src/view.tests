@@ -102,9 +102,10 @@ test "no keys or resizing upset a cave" (actions: List<Action>) {
   }
 }
 
-test "the title explains the calls, and keeps its prompt on a short screen" {
+test "the title explains the calls and the owls, and keeps its prompt on a short screen" {
   var player = Player {}
   expect player.sees("scatter the moths") and player.sees("sneak up")
+  expect player.sees("Owls Ö hunt by your clicks. A cry dazes them.")
   player.session.resize((40, 5))
   expect player.sees("Press Enter")
 }
@@ -145,7 +146,7 @@ test "in mid-flight, the screen above the status line has the cave's picture and
 
 const question = "Quit? Press Y to quit, or P to go on."
 const escape_notice = "You found the way on! Press Enter for cave 2."
-const cave_2_notice = "Cave 2. Press Space to cry out, and an arrow to fly."
+const cave_2_notice = "Cave 2. Owls hunt by your clicks. Press Space to daze them."
 
 fn Player.is_asked(edit self) -> Bool { @sees(question) and not @session.has_quit() }
 
@@ -429,4 +430,10 @@ test "from 40 columns up, the status line has the energy, the cave, the arrow an
 
     expect hunted.status().contains("Owl!") and not calm.status().contains("Owl!")
   }
+}
+
+test "caves other than the second open with the usual advice" {
+  depth = each(1, 3, 4)
+  var player = Player { app: app.app_with(game.game_with_owls([]), depth) }
+  expect player.sees("Cave {depth}. Press Space to cry out, and an arrow to fly.")
 }
