@@ -42,7 +42,7 @@ It needs a Unicode terminal, and looks best in full color at 80 by 24 or more.
 These hold for every key and tick that doesn't panic. That none does is only tested.
 - **Rings.** A call that the bat has the breath and energy for starts one ring, where the bat is.
   The ring keeps that origin, grows by a cell each tick, and lasts to its full reach and no farther.
-  It's too thick for a moth to cross between two ticks.
+  It's too thick for a moth or an owl to cross between two ticks.
 - **Sound stops at rock.** A ring reaches a cell of air only if the straight line from the call
   doesn't so much as graze rock, and strikes rock only beside air that has such a line. So it
   can light a cell of wall that's just inside a shadow.
@@ -53,22 +53,35 @@ These hold for every key and tick that doesn't panic. That none does is only tes
 - **A frightened moth gets away.** It doesn't settle less than 4 cells from where a ring last
   frightened it, unless no route with room to fly leads it that far. That it does fly off and settle,
   within three seconds, is only tested.
-- **Echoes are truthful.** Each cell that a ring is touching shows what's in it at that tick. Any
-  other cell keeps the echo that it had, until that has lasted its lifetime, or it's a moth's and a
-  moth is eaten there. A ring finds each moth in one cell at most, so it never shows one as two.
-- **Nothing gets into the rock.** The bat and the moths are always in air, and never skip a cell.
+- **An owl knows only what it has heard.** It begins asleep, and only a click whose ring reaches it
+  sets it hunting or turns it. It moves only once its 0.8 seconds of waiting are over, and only
+  toward the place of that click. Until you click in a cave, no owl there moves or harms you. That it
+  does fly, in a straight line and at twice your speed, is only tested.
+- **Cries and strikes.** A cry that reaches an owl dazes it for 4 seconds, whatever clicks come with
+  it or after. An owl strikes just when it's hunting, its wait is over, and you're within 3 cells
+  with no rock between, and not at the exit. Each strike takes 8 seconds of energy, or all that's
+  left, and dazes that owl.
+- **Owls begin at a distance,** where a bat has room, at least 16 cells from the start and 7 from the
+  exit. How many there are, and that one guards the way out, is only tested.
+- **Echoes are truthful.** Each cell that a ring is touching shows what's in it at that tick, and
+  whether an owl there is hunting. An owl hides a moth in its own cell. Any other cell keeps the echo
+  that it had, until that has lasted its lifetime, or it's a moth's and a moth is eaten there. A ring
+  finds each moth or owl in one cell at most, so it never shows one as two.
+- **Nothing gets into the rock.** The bat, the moths and the owls are always in air, and never skip a
+  cell.
 - **Every cave can be finished.** Each cave that's played has a route to the exit that never brushes
   rock. A silent bat that's steered along it escapes, at full speed or half, however hungry it
   arrived. That's proved of the game's own steering and ticks, in src/pilot.stet. The moths that you
-  scatter, and the energy that you spend on cries and crashes, are your own affair.
+  scatter, and the energy that you spend on cries, crashes and the owls that you wake, are your own
+  affair.
 - **You see only by your calls.** Until the flight is over, the picture lights no cell but those of
   echoes and rings, and those within a cell of the bat or 3 of a moth that it has just eaten. It only
-  shows a moth where there's a moth's echo. This proof stops before the picture is put on the screen,
-  and says nothing of colors, or that anything is drawn at all.
+  shows a moth or an owl where there's an echo of one. This proof stops before the picture is put on
+  the screen, and says nothing of colors, or that anything is drawn at all.
 - **A stray key can't end a run.** A run begins at the first move or call, and lasts until the bat
-  starves. During one, asking to quit brings up the question, and only a yes to that quits. At any
-  other time, asking to quit does so at once. This proof starts once a key has been read as a
-  command, so which key means what is only tested, as is Ctrl-C.
+  starves or an owl gets it. During one, asking to quit brings up the question, and only a yes to
+  that quits. At any other time, asking to quit does so at once. This proof starts once a key has
+  been read as a command, so which key means what is only tested, as is Ctrl-C.
 - **Asking costs nothing.** The question stays until you answer it. Asking, going on, and any keys
   and ticks in between change nothing in the game, except that going on ends a pause.
 
@@ -81,9 +94,13 @@ enough moths, so a fault in the digging can't give you one that's impossible.
 - That the first cave to be dug passes the check, that the spare moths off the route can be reached
   too, and that caves get tighter on average.
 - The numbers and shapes that the proofs take from the code: how far calls carry, how long echoes
-  last, the exit's size, the bat's speed and breath, and what feeds or tires it by how much.
+  last, the exit's size, the bat's speed and breath, and how much moths, cries and crashes feed or
+  tire it.
 - That the screen shows the bat and each ring and echo in its place, and as the right thing. Tests
   look at every character on every tick of flights that scroll, eat and crash, in full color and in
   few colors. They also look for every wall once a flight is over.
+- That a seed gives the caves that it did before there were owls, and the same owls however you play.
+- That an owl's red and gray differ in 16 colors, that "Owl!" shows while one hunts, and that the
+  status line fits 40 columns.
 - The keys, the words on the screen, pausing, and the way from one cave to the next.
 - That the question shows in place of any other notice, over the picture as it was.

@@ -102,6 +102,10 @@ pub spec fn energy_after_meals(energy: Int, meals: Int) -> Int {
   min(energy + meals * moth_energy, full_energy)
 }
 
+pub spec fn energy_after_strikes(energy: Int, strikes: Int) -> Int {
+  max(energy - strikes * 240, 0)
+}
+
 fn count_down(edit ticks: Size) {
   if ticks > 0 { ticks -= 1 }
 }

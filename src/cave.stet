@@ -1,5 +1,5 @@
 // The rock and the air of one cave, and which straight lines run clear of the rock.
-import ./geometry { Point }
+import ./geometry { Point, is_a_step_nearer }
 
 // Everything outside the grid is rock.
 pub type Cave { pub readonly width: Size, pub readonly height: Size, is_air: List<Bool> }
@@ -97,6 +97,9 @@ pub spec fn is_unobstructed(cave: Cave, from: Point, to: Point) -> Bool {
 // The next cell on the way from `at` to `goal`, along the straight line that joins it to `start`.
 // It shares a side with `at`, and the line meets it.
 pub fn next_on_line(goal: Point, start: Point, at: Point) -> Point {
+  claim if at != goal { is_a_step_nearer(at, result, goal) }
+  claim if line_meets(goal, start, at) { line_meets(goal, start, result) }
+
   across = at.offset((goal.x - at.x).sign(), 0)
   down = at.offset(0, (goal.y - at.y).sign())
   if across == at { return down }
@@ -111,7 +114,7 @@ fn drift(from: Point, to: Point, cell: Point) -> Int {
 
 // A line meets a cell's square if the cell is between its ends, and the square's corners aren't all
 // on one side of it.
-spec fn line_meets(from: Point, to: Point, cell: Point) -> Bool {
+pub spec fn line_meets(from: Point, to: Point, cell: Point) -> Bool {
   side = (cell.x - from.x) * (to.y - from.y) - (cell.y - from.y) * (to.x - from.x)
   min(from.x, to.x) <= cell.x <= max(from.x, to.x)
     and min(from.y, to.y) <= cell.y <= max(from.y, to.y)

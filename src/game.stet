@@ -1,15 +1,15 @@
 // One bat's flight through one cave, a tick at a time.
 import random { Rng }
 import ./bat {
-  Bat, Energy, can_call, energy_after_meals, energy_after_tick, has_kept_course, has_turned,
-  is_under_wing,
+  Bat, Energy, can_call, energy_after_meals, energy_after_strikes, energy_after_tick,
+  has_kept_course, has_turned, is_under_wing,
 }
 import ./cave { Cave }
 import ./echo { Glimmers, could_be_at, has_aged, is_touching, is_true_now, without_moth }
 import ./geometry { Direction, Point, is_within_a_step }
 import ./level { Level }
 import ./moth { Moth, has_carried_on, is_loud_at, may_fly_to }
-import ./owl { Owl }
+import ./owl { Owl, can_strike, has_struck_if_able, has_taken_turn, is_clear_of_rock }
 import ./sound { Call, Ring, have_spread }
 
 // The bat roosts until the player's first move or call, and doesn't get hungry there. It's caught
@@ -35,11 +35,12 @@ pub type Game {
   pub readonly moths_eaten: Size = 0,
   pub readonly ticks: Size = 0,
 }
-  // Neither the bat nor any moth is ever inside the rock.
+  // Neither the bat nor any moth or owl is ever inside the rock.
   claim @cave.is_open(@bat.at)
   claim every moth in @moths { @cave.is_open(moth.at) }
+  claim every owl in @owls { is_clear_of_rock(owl, @cave) }
   // However old an echo is, it never shows rock as air, air as rock, or the exit where it isn't.
-  claim every at, heard in @glimmers.echoes { could_be_at(heard.thing, @cave, @exit, at) }
+  claim are_possible(@glimmers, @cave, @exit)
   // Crumbs last only for a moment.
   claim every crumbs in @crumbs { crumbs.age < crumb_ticks }
   // The cave and its exit never change.
@@ -50,6 +51,7 @@ pub type Game {
   claim every pub method except [tick] {
     @bat.at == old @bat.at
       and @moths == old @moths
+      and @owls == old @owls
       and @moths_eaten == old @moths_eaten
       and identical(@glimmers, old @glimmers)
       and @crumbs == old @crumbs
@@ -60,6 +62,7 @@ pub type Game {
 pub fn Game.new(level: Level, energy: Energy) -> Game {
   claim result.bat.energy >= bat.starting_energy
   claim result.rings.is_empty() and result.glimmers.echoes.is_empty() and result.crumbs.is_empty()
+  claim every owl in result.owls { owl.state is :asleep }
 
   Game {
     cave: level.plan.cave,
@@ -68,6 +71,21 @@ pub fn Game.new(level: Level, energy: Energy) -> Game {
     moths: level.plan.moths.map(at => Moth.new(at)),
     owls: level.owls.map(at => Owl.new(at)),
   }
+}
+
+// No click is in the air, and no owl is hunting. That's so in a new cave, and only a click ends it.
+pub spec fn is_unheard(game: Game) -> Bool { has_no_click(game.rings) and are_idle(game.owls) }
+
+spec fn has_no_click(rings: [Ring]) -> Bool {
+  every ring in rings { ring.call is :cry }
+}
+
+spec fn are_idle(owls: [Owl]) -> Bool {
+  every owl in owls { owl.state is not :hunting(_) }
+}
+
+spec fn have_stayed_put(before: [Owl], after: [Owl]) -> Bool {
+  after.size == before.size and every i in 0..before.size { after[i].at == before[i].at }
 }
 
 pub fn Game.is_over(self) -> Bool { @stage is :escaped | :starved | :caught }
@@ -94,6 +112,8 @@ pub fn Game.call(edit self, call: Call) {
     @rings == old @rings
   }
 
+  claim if call is :cry and is_unheard(old self) { is_unheard(self) }
+
   if @is_over() { return }
   @stage = :flying
   if @bat.try_call(call) { @rings.push(Ring.new(call, @bat.at)) }
@@ -108,11 +128,22 @@ pub fn Game.tick(edit self, edit rng: Rng) {
   // The bat flies no more than a cell, so it can't get through a wall.
   claim is_within_a_step(old @bat.at, @bat.at)
 
-  // The bat flies as it was steered. Only time and crashes tire it, and each moth feeds it.
+  // The bat flies as it was steered.
+  claim if old @stage is :flying { has_kept_course(old @bat, @bat, @cave) }
+
+  // Each owl takes its own turn. Then those that can strike do so, unless the bat is at the exit.
+  // Only time, crashes and those strikes tire the bat, and each moth feeds it.
   claim if old @stage is :flying {
-    has_kept_course(old @bat, @bat, @cave)
-      and @bat.energy
-        == energy_after_meals(energy_after_tick(old @bat, @cave), @moths_eaten - old @moths_eaten)
+    any moved: List<Owl> {
+      have_hunted(old @owls, moved, @cave, @rings)
+        and has_met_owls(self, moved, unstruck_energy(old self, self))
+    }
+  }
+
+  // Until the bat clicks, no owl moves or harms it.
+  claim if is_unheard(old self) { is_unheard(self) and have_stayed_put(old @owls, @owls) }
+  claim if old @stage is :flying and is_unheard(old self) {
+    @stage is not :caught and @bat.energy == unstruck_energy(old self, self)
   }
 
   // The flight ends at the exit, or else when the energy has run out, and at no other time.
@@ -120,7 +151,7 @@ pub fn Game.tick(edit self, edit rng: Rng) {
     if echo.is_in_exit(@bat.at, @exit) {
       @stage is :escaped
     } else {
-      @stage == if @bat.energy == 0 { :starved } else { :flying }
+      if @bat.energy == 0 { @stage is :starved | :caught } else { @stage is :flying }
     }
   }
 
@@ -167,6 +198,7 @@ pub fn Game.tick(edit self, edit rng: Rng) {
   for edit crumbs in @crumbs { crumbs.age += 1 }
 
   sound.spread(edit @rings)
+  prove if has_no_click(old @rings) { has_no_click(@rings) }
   move_moths(edit @moths, @cave, @rings, edit rng)
   prove every moth in old @moths {
     if moth.mood is :resting and not @rings.any(ring => is_loud_at(ring, @cave, moth.at)) {
@@ -188,16 +220,59 @@ pub fn Game.tick(edit self, edit rng: Rng) {
 }
 
 fn move_owls(edit owls: [Owl], cave: Cave, rings: [Ring]) {
-  for edit owl in owls {
-    owl.fly(cave, rings)
-    owl.listen(cave, rings)
+  proved require every owl in owls { is_clear_of_rock(owl, cave) }
+  claim every owl in owls { is_clear_of_rock(owl, cave) }
+  claim have_hunted(old owls, owls, cave, rings)
+  claim if has_no_click(rings) and are_idle(old owls) {
+    are_idle(owls) and have_stayed_put(old owls, owls)
   }
+
+  for edit owl in owls { owl.tick(cave, rings) }
+}
+
+spec fn have_hunted(before: [Owl], after: [Owl], cave: Cave, rings: [Ring]) -> Bool {
+  after.size == before.size
+    and every i in 0..before.size { has_taken_turn(before[i], after[i], cave, rings) }
+}
+
+spec fn unstruck_energy(before: Game, after: Game) -> Int {
+  energy_after_meals(
+    energy_after_tick(before.bat, before.cave),
+    after.moths_eaten - before.moths_eaten,
+  )
+}
+
+// `owls` and `energy` are as they were before any strike on this tick.
+spec fn has_met_owls(game: Game, owls: [Owl], energy: Int) -> Bool {
+  if game.stage is :escaped { return game.owls == owls and game.bat.energy == energy }
+  strikes = owls.count(owl => can_strike(owl, game.cave, game.bat.at))
+  have_struck(owls, game.owls, game.cave, game.bat.at)
+    and game.bat.energy == energy_after_strikes(energy, strikes)
+    and (game.stage is :caught) == (strikes > 0 and game.bat.energy == 0)
+}
+
+spec fn have_struck(before: [Owl], after: [Owl], cave: Cave, prey: Point) -> Bool {
+  after.size == before.size
+    and every i in 0..before.size { has_struck_if_able(before[i], after[i], cave, prey) }
 }
 
 // Each owl that can strike does so. Returns whether any did.
 fn strike(edit owls: [Owl], edit prey: Bat, cave: Cave) -> Bool {
+  spec strikes = (old owls).count(owl => can_strike(owl, cave, old prey.at))
+  claim result == (strikes > 0) and prey.energy == energy_after_strikes(old prey.energy, strikes)
+  claim have_struck(old owls, owls, cave, prey.at)
+  claim if are_idle(old owls) { strikes == 0 and owls == old owls }
+  claim prey.at == old prey.at and prey.heading == old prey.heading
+  claim prey.ticks_in_cell == old prey.ticks_in_cell
+
   var is_struck = false
-  for edit owl in owls {
+  for done, edit owl in owls {
+    invariant is_struck == ((old owls)[..done].count(other => can_strike(other, cave, prey.at)) > 0)
+    invariant prey.energy == energy_after_strikes(
+      old prey.energy,
+      (old owls)[..done].count(other => can_strike(other, cave, prey.at)),
+    )
+
     if owl.try_strike(cave, prey.at) {
       prey.take_strike()
       is_struck = true
@@ -248,6 +323,8 @@ fn record_echoes(
     }
   }
 
+  claim if are_possible(old glimmers, cave, exit) { are_possible(glimmers, cave, exit) }
+
   for done, ring in rings {
     invariant every at: Point {
       if rings[..done].any(earlier => is_touching(earlier, cave, at)) {
@@ -259,6 +336,10 @@ fn record_echoes(
 
     glimmers.record(ring, cave, moths, owls, exit)
   }
+}
+
+spec fn are_possible(glimmers: Glimmers, cave: Cave, exit: Point) -> Bool {
+  every at, heard in glimmers.echoes { could_be_at(heard.thing, cave, exit, at) }
 }
 
 // `moths` includes those that were eaten on this tick.

@@ -42,6 +42,13 @@ pub spec fn is_within_a_step(a: Point, b: Point) -> Bool {
   (a.x - b.x).abs() + (a.y - b.y).abs() <= 1
 }
 
+// Whether `to` shares a side with `from`, and is nearer to the goal.
+pub spec fn is_a_step_nearer(from: Point, to: Point, goal: Point) -> Bool {
+  is_within_a_step(from, to)
+    and (goal.x - to.x).abs() + (goal.y - to.y).abs()
+      < (goal.x - from.x).abs() + (goal.y - from.y).abs()
+}
+
 pub proof fn a_step_adds_a_cell(distance: Int, from: Point, to: Point, center: Point) {
   require distance >= 0, is_within_a_step(from, to), is_no_farther(distance, to, center)
 

@@ -36,6 +36,7 @@ pub data Plan { cave: Cave, start: Point, exit: Point, moths: List<Point>, route
 
 pub type Level { pub readonly plan: Plan, pub readonly owls: List<Point> = [] }
   claim is_winnable(@plan)
+  claim every at in @owls { is_fair_perch(@plan, at) }
 
 // Makes a level of this size in cells, or of the smallest size if that's larger.
 pub fn Level.new(width: Size, height: Size, depth: Depth, edit rng: Rng) -> Level {
@@ -44,6 +45,8 @@ pub fn Level.new(width: Size, height: Size, depth: Depth, edit rng: Rng) -> Leve
 }
 
 fn perch_owls(plan: Plan, count: Size, cave_rng: Rng) -> List<Point> {
+  claim every at in result { is_fair_perch(plan, at) }
+
   if count == 0 { return [] }
   came_from = routes.explore(plan.cave, plan.start, _ => false)
   way_out = routes.shortest_path(came_from, plan.exit)
@@ -62,8 +65,21 @@ fn perch_owls(plan: Plan, count: Size, cave_rng: Rng) -> List<Point> {
 }
 
 fn is_owl_perch(plan: Plan, at: Point) -> Bool {
+  claim result == is_fair_perch(plan, at)
+
   at.squared_distance(plan.start) >= owl_start_gap * owl_start_gap
     and at.squared_distance(plan.exit) >= owl_exit_gap * owl_exit_gap
+    and plan.cave.is_roomy(at)
+}
+
+spec fn is_fair_perch(plan: Plan, at: Point) -> Bool {
+  has_air_around(plan.cave, at)
+    and is_at_least(16, at, plan.start)
+    and is_at_least(7, at, plan.exit)
+}
+
+spec fn is_at_least(distance: Int, a: Point, b: Point) -> Bool {
+  (a.x - b.x) * (a.x - b.x) + (a.y - b.y) * (a.y - b.y) >= distance * distance
 }
 
 // A bad draft mustn't panic. That would undo the key press, generator and all, so each later press

@@ -1,9 +1,9 @@
 // A moth rests until a ring frightens it, then flutters away and settles somewhere else.
 import random { Rng }
 import ./cave { Cave, has_air_around }
-import ./geometry { Direction, Point, is_no_farther, is_within_a_step }
+import ./geometry { Direction, Point, is_no_farther }
 import ./routes { is_route }
-import ./sound { Call, Ring, had_arrived, has_arrived, has_gone_by, has_grown }
+import ./sound { Call, Ring, has_arrived, heeds_rings }
 
 const ticks_per_flutter = 2
 
@@ -71,36 +71,7 @@ pub fn Moth.fly(edit self, cave: Cave, rings: [Ring], edit rng: Rng) {
 // or has only just passed.
 pub spec fn may_fly_to(moth: Moth, to: Point, cave: Cave, rings: [Ring]) -> Bool {
   if to == moth.at { return true }
-  moth.mood is :fleeing(_)
-    and is_within_a_step(moth.at, to)
-    and has_air_around(cave, to)
-    and not rings.any(ring => has_arrived(ring, cave, moth.at) or had_arrived(ring, cave, moth.at))
-}
-
-// A ring finds a moth in one cell at most, so it never shows one moth as two. `before` and `after`
-// are that ring on two ticks in a row, and the first claim carries the second on to every later
-// tick.
-pub proof fn is_found_once(
-  before: Ring,
-  after: Ring,
-  moth: Moth,
-  to: Point,
-  cave: Cave,
-  rings: [Ring],
-) {
-  require has_grown(before, after), rings.has(after), may_fly_to(moth, to, cave, rings)
-  require has_had_its_turn(before, cave, moth.at)
-
-  claim has_had_its_turn(after, cave, to)
-  claim if has_arrived(after, cave, to) { to == moth.at and has_arrived(before, cave, to) }
-
-  if has_gone_by(before, moth.at) {
-    geometry.a_step_adds_a_cell(before.radius - sound.thickness, to, moth.at, before.origin)
-  }
-}
-
-spec fn has_had_its_turn(ring: Ring, cave: Cave, at: Point) -> Bool {
-  has_arrived(ring, cave, at) or has_gone_by(ring, at)
+  moth.mood is :fleeing(_) and has_air_around(cave, to) and heeds_rings(moth.at, to, cave, rings)
 }
 
 // A resting moth stays as it is. A fleeing one remembers where it was frightened, and doesn't

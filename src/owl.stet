@@ -1,9 +1,9 @@
 // An owl sleeps until it hears a click, and then flies to where that came from. It's told where the
 // bat is only to see whether it's near enough to strike.
 import ./bat
-import ./cave { Cave, next_on_line }
-import ./geometry { Point }
-import ./sound { Call, Ring }
+import ./cave { Cave, is_unobstructed, line_meets, next_on_line }
+import ./geometry { Point, is_a_step_nearer, is_no_farther }
+import ./sound { Call, Ring, has_arrived, heeds_rings }
 
 const wait_ticks = 24
 const daze_ticks = 120
@@ -21,8 +21,75 @@ pub fn Owl.new(at: Point) -> Owl { Owl { at } }
 
 pub fn Owl.is_hunting(self) -> Bool { @state is :hunting(_) }
 
-// Moves on by one tick.
-pub fn Owl.fly(edit self, cave: Cave, rings: [Ring]) {
+// The owl is in the air, and so is the rest of any line that it's flying along.
+pub spec fn is_clear_of_rock(owl: Owl, cave: Cave) -> Bool {
+  :hunting(hunt) = owl.state else return cave.is_open(owl.at)
+  cave.is_open(owl.at)
+    and is_unobstructed(cave, hunt.goal, hunt.from)
+    and line_meets(hunt.goal, hunt.from, owl.at)
+}
+
+// Moves on by one tick, and then heeds the rings that are reaching it.
+pub fn Owl.tick(edit self, cave: Cave, rings: [Ring]) {
+  claim has_taken_turn(old self, self, cave, rings)
+  claim if is_clear_of_rock(old self, cave) { is_clear_of_rock(self, cave) }
+
+  @fly(cave, rings)
+  @listen(cave, rings)
+}
+
+// A cry dazes any owl, and a click sets one hunting unless it's dazed. Nothing else gives it a
+// goal.
+pub spec fn has_taken_turn(before: Owl, after: Owl, cave: Cave, rings: [Ring]) -> Bool {
+  if not may_fly_to(before, after.at, cave, rings) { return false }
+  if hears(:cry, rings, cave, after.at) { return after.state is :dazed(120) }
+  is_dazed = before.state is :dazed(ticks_left) and ticks_left > 1
+  if is_dazed or not hears(:click, rings, cave, after.at) { return has_carried_on(before, after) }
+  after.state is :hunting(hunt)
+    and hunt.ticks_to_wait == (wait_left(before) else 24)
+    and any ring in rings {
+      ring.call is :click and ring.origin == hunt.goal and has_arrived(ring, cave, after.at)
+    }
+}
+
+// An owl only leaves its cell when it's hunting and its wait is over, by a step toward its goal.
+spec fn may_fly_to(owl: Owl, to: Point, cave: Cave, rings: [Ring]) -> Bool {
+  if to == owl.at { return true }
+  owl.state is :hunting(hunt)
+    and hunt.ticks_to_wait == 0
+    and is_a_step_nearer(owl.at, to, hunt.goal)
+    and heeds_rings(owl.at, to, cave, rings)
+}
+
+spec fn hears(call: Call, rings: [Ring], cave: Cave, at: Point) -> Bool {
+  any ring in rings { ring.call == call and has_arrived(ring, cave, at) }
+}
+
+// Left to itself, an owl sleeps on, sleeps off its daze, or hunts until it's at its goal.
+spec fn has_carried_on(before: Owl, after: Owl) -> Bool {
+  match after.state {
+    :asleep => wait_left(before) is none and not (before.state is :dazed(ticks) and ticks > 1)
+    :dazed(ticks_left) => before.state is :dazed(ticks) and ticks > 1 and ticks_left == ticks - 1
+    :hunting(later) => before.state is :hunting(hunt)
+      and later.goal == hunt.goal
+      and wait_left(before) == some(later.ticks_to_wait)
+  }
+}
+
+// What will be left of an owl's wait after a tick, or none if it then has no hunt to go on with.
+spec fn wait_left(owl: Owl) -> Int? {
+  :hunting(hunt) = owl.state else return none
+  if hunt.ticks_to_wait == 0 and owl.at == hunt.goal {
+    none
+  } else {
+    max(hunt.ticks_to_wait - 1, 0)
+  }
+}
+
+fn Owl.fly(edit self, cave: Cave, rings: [Ring]) {
+  claim may_fly_to(old self, @at, cave, rings) and has_carried_on(old self, self)
+  claim if is_clear_of_rock(old self, cave) { is_clear_of_rock(self, cave) }
+
   match edit @state {
     :asleep => {}
     :dazed(ticks_left) => if ticks_left > 1 { ticks_left -= 1 } else { @state = :asleep }
@@ -48,8 +115,10 @@ fn Hunt.advance(edit self, at: Point, cave: Cave, rings: [Ring]) -> Point {
   if is_due { next } else { at }
 }
 
-// Heeds the rings that are reaching it. A cry beats a click.
-pub fn Owl.listen(edit self, cave: Cave, rings: [Ring]) {
+// A cry beats a click.
+fn Owl.listen(edit self, cave: Cave, rings: [Ring]) {
+  claim if is_clear_of_rock(old self, cave) { is_clear_of_rock(self, cave) }
+
   if last_heard(:cry, rings, cave, @at) is not none {
     @state = :dazed(daze_ticks)
     return
@@ -67,14 +136,36 @@ pub fn Owl.listen(edit self, cave: Cave, rings: [Ring]) {
 
 // The place of the latest call of this kind whose ring is reaching a cell.
 fn last_heard(call: Call, rings: [Ring], cave: Cave, at: Point) -> Point? {
+  claim (result is not none) == hears(call, rings, cave, at)
+  claim if result is some(place) {
+    any ring in rings {
+      ring.call == call and ring.origin == place and has_arrived(ring, cave, at)
+    }
+  }
+
   rings.last_where(ring => ring.call == call and ring.reaches(cave, at))?.origin
 }
 
 // Returns whether it struck a bat that's at `prey`.
 pub fn Owl.try_strike(edit self, cave: Cave, prey: Point) -> Bool {
+  claim result == can_strike(old self, cave, prey)
+  claim has_struck_if_able(old self, self, cave, prey)
+
   :hunting(hunt) = @state else return false
   if hunt.ticks_to_wait > 0 { return false }
   if not prey.is_within(strike_range, @at) or not cave.has_clear_line(@at, prey) { return false }
   @state = :dazed(daze_ticks)
   true
+}
+
+pub spec fn can_strike(owl: Owl, cave: Cave, prey: Point) -> Bool {
+  owl.state is :hunting(hunt)
+    and hunt.ticks_to_wait == 0
+    and is_no_farther(3, prey, owl.at)
+    and is_unobstructed(cave, owl.at, prey)
+}
+
+pub spec fn has_struck_if_able(before: Owl, after: Owl, cave: Cave, prey: Point) -> Bool {
+  if not can_strike(before, cave, prey) { return after == before }
+  after.at == before.at and after.state is :dazed(120)
 }

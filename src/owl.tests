@@ -12,8 +12,7 @@ fn Roost.call(edit self, call: Call, dx: Int, dy: Int = 0) {
 fn Roost.run(edit self, ticks: Int) {
   for _ in 0..ticks {
     sound.spread(edit @rings)
-    @owl.fly(@cave, @rings)
-    @owl.listen(@cave, @rings)
+    @owl.tick(@cave, @rings)
   }
 }
 

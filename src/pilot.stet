@@ -3,7 +3,7 @@
 import random { Rng }
 import ./bat { Energy, energy_after_meals, is_under_wing, ticks_per_cell }
 import ./cave { Cave }
-import ./game { Game }
+import ./game { Game, is_unheard }
 import ./geometry { Direction, Point }
 import ./level { Level, energy_left, moths_left }
 import ./moth { Moth }
@@ -111,9 +111,9 @@ spec fn is_ready(game: Game) -> Bool {
   not game.is_over() and game.bat.heading is none and game.bat.ticks_in_cell == 0 and is_quiet(game)
 }
 
-// There's no ring, and every moth is resting out of the bat's reach.
+// There's no ring or hunting owl, and every moth is resting out of the bat's reach.
 spec fn is_quiet(game: Game) -> Bool {
-  game.rings.is_empty() and every moth in game.moths {
+  game.rings.is_empty() and is_unheard(game) and every moth in game.moths {
     moth.mood is :resting and not is_under_wing(game.bat.at, game.cave, moth.at)
   }
 }

@@ -8,8 +8,8 @@ pub table Call | reach: Int | scare_reach: Int {
   cry          | 36         | 36
 }
 
-// A ring and a moth can each move a cell in one tick, so they could pass through each other if the
-// ring were any thinner.
+// A ring and a moth or an owl can each move a cell in one tick, so they could pass through each
+// other if the ring were any thinner.
 pub const thickness = 2
 
 pub type Ring { pub readonly call: Call, pub readonly origin: Point, pub readonly radius: Size = 0 }
@@ -93,7 +93,43 @@ pub spec fn had_arrived(ring: Ring, cave: Cave, at: Point) -> Bool {
 // A moth or an owl waits for any ring to pass, which would otherwise wipe the echo that it had just
 // made. It then waits one more tick, or it could fly into the back of that ring and make a second.
 pub fn must_hold_still(rings: [Ring], cave: Cave, at: Point) -> Bool {
+  claim result == rings.any(ring => has_arrived(ring, cave, at) or had_arrived(ring, cave, at))
+
   rings.any(ring => ring.reaches(cave, at) or ring.just_reached(cave, at))
+}
+
+// A moth or an owl stays in its cell, or moves by a step when no ring is passing or has just
+// passed.
+pub spec fn heeds_rings(from: Point, to: Point, cave: Cave, rings: [Ring]) -> Bool {
+  if to == from { return true }
+  is_within_a_step(from, to)
+    and not rings.any(ring => has_arrived(ring, cave, from) or had_arrived(ring, cave, from))
+}
+
+// A ring finds a moth or an owl in one cell at most, so it never shows one as two. `before` and
+// `after` are that ring on two ticks in a row, and the first claim carries the second on to every
+// later tick.
+pub proof fn is_found_once(
+  before: Ring,
+  after: Ring,
+  from: Point,
+  to: Point,
+  cave: Cave,
+  rings: [Ring],
+) {
+  require has_grown(before, after), rings.has(after), heeds_rings(from, to, cave, rings)
+  require has_had_its_turn(before, cave, from)
+
+  claim has_had_its_turn(after, cave, to)
+  claim if has_arrived(after, cave, to) { to == from and has_arrived(before, cave, to) }
+
+  if has_gone_by(before, from) {
+    geometry.a_step_adds_a_cell(before.radius - thickness, to, from, before.origin)
+  }
+}
+
+spec fn has_had_its_turn(ring: Ring, cave: Cave, at: Point) -> Bool {
+  has_arrived(ring, cave, at) or has_gone_by(ring, at)
 }
 
 // Whether this cell is rock that the ring is hitting now. It's enough that sound gets to the air
