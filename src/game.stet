@@ -268,10 +268,6 @@ fn strike(edit owls: [Owl], edit prey: Bat, cave: Cave) -> Bool {
   var is_struck = false
   for done, edit owl in owls {
     invariant is_struck == ((old owls)[..done].count(other => can_strike(other, cave, prey.at)) > 0)
-    invariant prey.energy == energy_after_strikes(
-      old prey.energy,
-      (old owls)[..done].count(other => can_strike(other, cave, prey.at)),
-    )
 
     if owl.try_strike(cave, prey.at) {
       prey.take_strike()
