@@ -1,11 +1,11 @@
 # Notes
 
 ## Open questions
-- Does "a shortest way out" count gaps that are narrower than the bat's wings? I took it to mean a
-  way with room to fly, as in rule 4. In about one cave in 60, a bat that squeezes through such a gap
-  has a shorter way, which the owl doesn't guard.
-- Are a cry's 4 seconds of daze counted from the cry, or from when its ring gets to the owl? I took
-  the ring, so a far owl is dazed for as long as a near one.
+- Should a bat that escapes nearly starved begin a cave that it can't finish? "No free refill" says
+  yes, and rule 4 says no: a bat can escape with no energy at all, and rule 12 forbids moving a moth
+  to meet it. I kept rule 4, so that bat alone is brought up to what the cave needs. At 80 by 24
+  that's usually 6 or 7 seconds, and was from 1.4 to 8.7 in 900 caves. It allows for flying at half
+  speed, as rule 4 always has. Allowing only for a flawless flight would about halve it.
 
 ## Rules that must always hold
 1. **Sound stops at rock.** A ring may light rock that's right beside air which it reaches, even
@@ -32,6 +32,8 @@
    when I go on, the cave, the bat, the moths, the owls and the echoes are just as I left them.
 10. **An owl knows only what it has heard.** It moves only toward the place of a click whose ring
     reached it, so it never harms a bat that hasn't clicked in that cave.
+11. **Going on to the next cave never costs me energy,** however long I wait first.
+12. **A seed gives the same rock, exits, moths and owls, however I play.**
 
 ## Other rules
 - While a run is under way, Q or Esc shows "Quit? Press Y to quit, or P to go on." in place of any
@@ -48,8 +50,11 @@
   than the one before.
 - The bat doesn't get hungry in a new cave until its first move or call. Hovering then tires it as
   much as flying does.
-- The bat holds at most 40 seconds of energy. It takes what it has left into the next cave, and
-  begins each with at least 25.
+- The bat holds at most 40 seconds of energy. It begins cave 1 with 25, also when starting over. It
+  begins each later cave with exactly what it had at the last exit, counting a moth that it ate on
+  that tick.
+- The one exception is for rule 4. A bat that arrives with too little to fly the new cave's planned
+  route in silence, at half speed, begins with the least that's enough for that.
 - Reaching the exit on the tick when the energy runs out is an escape.
 - A crash stops the bat. Bumping the rock again before it has moved costs nothing.
 - The bat needs a moment's breath between two calls of one kind. It won't make a cry that would take
@@ -64,8 +69,9 @@
   one glimmer.
 - Each owl begins asleep in a cell of its own, where a bat has room to fly, at least 16 cells from
   the start and 7 from the exit. One is within 6 cells of a shortest way out, with no rock between.
-  There are fewer owls than the cave is due only if there's no room. A seed's owls don't depend on
-  how its caves are played, and don't change their rock, exits or moths.
+  That's a way with room for the bat's wings, even if squeezing through a gap would be shorter.
+  There are fewer owls than the cave is due only if there's no room. A seed's owls don't change its
+  caves' rock, exits or moths.
 - A later click that reaches a hunting owl turns it to the newer place, and neither restarts nor
   shortens its wait. A flying owl holds still for a passing ring, as a moth does.
 - A daze lasts for 4 seconds from when a cry's ring last reached the owl, or from its strike. A dazed
