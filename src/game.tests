@@ -467,3 +467,8 @@ test "among pillars, owls keep to the air, and only fly toward clicks that they 
     }
   }
 }
+
+// The same game, with a bat that has just reached the exit with this much energy.
+pub fn escaped_with(game: Game, energy: Energy) -> Game {
+  Game { ..game, bat: Bat.new(game.exit, energy), stage: :escaped }
+}

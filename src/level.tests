@@ -153,7 +153,7 @@ test "there are fewer owls only if there's no room" (seed: Int) {
   expect_fair_owls(plan, owls)
 }
 
-fn checksum(cells: [Point]) -> Int { cells.sum(at => at.x + 80 * at.y) }
+pub fn checksum(cells: [Point]) -> Int { cells.sum(at => at.x + 80 * at.y) }
 
 test "a seed gives the air, exits and moths that it did before there were owls" {
   var rng = random.stream(3, 0)
