@@ -1,7 +1,7 @@
 // A cave that's ready to play: with a start, an exit, moths, owls, and a route that shows it can be
 // done.
 import random { Rng }
-import ./bat { is_under_wing }
+import ./bat { Energy, is_under_wing }
 import ./cave { Cave, has_air_around }
 import ./digging { Depth }
 import ./geometry { Direction, Point, cells_between }
@@ -42,6 +42,19 @@ pub type Level { pub readonly plan: Plan, pub readonly owls: List<Point> = [] }
 pub fn Level.new(width: Size, height: Size, depth: Depth, edit rng: Rng) -> Level {
   level = first_sound_draft(() => draft(width, height, depth, edit rng))
   Level { ..level, owls: perch_owls(level.plan, min(depth / 2, max_owls), rng) }
+}
+
+// The least energy with which a silent bat can fly the route at half speed.
+pub fn Level.least_energy(self) -> Energy {
+  // A full stomach can waste a meal, but never one that the bat needs, since the level is winnable.
+  var uneaten = copy @plan.moths, least = 0
+  for step in 1..@plan.route.size {
+    meals = @plan.moths.size - uneaten.size
+    least = max(least, step * energy_per_step - meals * bat.moth_energy + 1)
+    uneaten.retain(moth => not bat.can_catch_from(@plan.route[step], @plan.cave, moth))
+  }
+
+  least
 }
 
 fn perch_owls(plan: Plan, count: Size, cave_rng: Rng) -> List<Point> {

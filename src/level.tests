@@ -101,6 +101,18 @@ test "if every draft is bad, the bat still gets a cave" {
   expect plan == bare_hall() and can_be_finished(plan)
 }
 
+test "the least energy gets the bat over the hungriest stretch, wherever that comes" {
+  (plan, least) = each(
+    (corridor(20, []), 20 * 8 + 1),
+    (corridor(93, []), 93 * 8 + 1),
+    (corridor(30, [12]), 10 * 8 + 1),
+    (corridor(60, [12]), 60 * 8 - 270 + 1),
+    (corridor(150, [3, 4, 5, 6, 7]), 8 + 1),
+  )
+  level = Level.of(plan) else panic("it can't be finished")
+  expect level.least_energy() == least
+}
+
 // How many steps it is from `start` to each cell that has room to fly.
 fn steps_from(cave: Cave, start: Point) -> Map<Point, Int> {
   var steps = Map.of_pairs([(start, 0)]), edge: List<Point> = [start], distance = 0
