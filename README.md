@@ -25,6 +25,11 @@ Energy is shown in seconds of flight. A moth gives 9, a cry costs 1, a crash cos
 free. The arrow on the status line points straight at the exit, whatever rock is in between. A
 glimmer shows where a moth was when your ring passed, which after a cry isn't where it is.
 
+You begin cave 1 with 25 seconds, and can hold 40. **Energy carries over:** you begin each later cave
+with exactly what you had at the last exit. The one exception keeps every cave possible. If you'd
+starve on the new cave's planned route, flying silently at half speed, you begin with just enough
+not to, which is usually 6 or 7 seconds.
+
 ## Owls
 Cave 2 has an owl, and every second cave adds another, up to four. A ring shows one as `Ö`, which is
 red if it's hunting, and otherwise gray. While any is hunting, the status line says "Owl!".

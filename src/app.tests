@@ -193,3 +193,36 @@ test "a seed gives the same rock, exits, moths and owls, however hungry the bat 
 
   expect app.depth == 9
 }
+
+test "each cave begins with exactly the energy that the last one was left with" {
+  energy = each(13 * 30, 14 * 30, 749, 751, 36 * 30, 40 * 30)
+  var app = started(u64(each(3, 4)))
+  for depth in 2..=5 {
+    leave_with(edit app, energy)
+    app.proceed(80, 46)
+    expect app.depth == depth and app.current().bat.energy == energy
+  }
+}
+
+test "a moth that's eaten on the tick of the escape carries over" {
+  var app = started(3)
+
+  // The last step takes 4 ticks, which leaves 6 seconds.
+  app.game = game.with_moth_at_exit(app.current(), 6 * 30 + 4)
+  app.steer(:right)
+  for _ in 0..3 { app.tick() }
+  expect app.is_running() and app.moths_eaten() == 0
+  app.tick()
+  expect app.current().stage is :escaped and app.moths_eaten() == 1
+  app.proceed(80, 46)
+  expect app.depth == 2 and app.current().bat.energy == 15 * 30
+}
+
+test "a bat that's too hungry to finish the next cave gets just enough, and no other gets any" {
+  // At half speed, cave 2's second moth is 480 ticks along its route, and the first gives 270.
+  (left, begun) = each((0, 211), (1, 211), (210, 211), (211, 211), (212, 212))
+  var app = started(3)
+  leave_with(edit app, left)
+  app.proceed(80, 46)
+  expect app.depth == 2 and app.current().bat.energy == begun
+}

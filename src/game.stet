@@ -57,17 +57,17 @@ pub type Game {
       and @crumbs == old @crumbs
   }
 
-// The bat keeps the energy that it arrives with, but never starts with less than a level's route
-// was planned for.
+// The bat keeps the energy that it arrives with. But every cave has to be one that it can finish,
+// so a bat that would starve on the level's route gets just enough not to.
 pub fn Game.new(level: Level, energy: Energy) -> Game {
-  claim result.bat.energy >= bat.starting_energy
+  claim result.bat.energy >= energy
   claim result.rings.is_empty() and result.glimmers.echoes.is_empty() and result.crumbs.is_empty()
   claim every owl in result.owls { owl.state is :asleep }
 
   Game {
     cave: level.plan.cave,
     exit: level.plan.exit,
-    bat: Bat.new(level.plan.start, max(energy, bat.starting_energy)),
+    bat: Bat.new(level.plan.start, max(energy, level.least_energy())),
     moths: level.plan.moths.map(at => Moth.new(at)),
     owls: level.owls.map(at => Owl.new(at)),
   }

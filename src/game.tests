@@ -472,3 +472,8 @@ test "among pillars, owls keep to the air, and only fly toward clicks that they 
 pub fn escaped_with(game: Game, energy: Energy) -> Game {
   Game { ..game, bat: Bat.new(game.exit, energy), stage: :escaped }
 }
+
+// The same game, with the bat one step to the left of reaching the exit, and of eating a moth.
+pub fn with_moth_at_exit(game: Game, energy: Energy) -> Game {
+  Game { ..game, bat: Bat.new(game.exit.offset(-2, -2), energy), moths: [Moth.new(game.exit)] }
+}

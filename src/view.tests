@@ -437,3 +437,43 @@ test "caves other than the second open with the usual advice" {
   var player = Player { app: app.app_with(game.game_with_owls([]), depth) }
   expect player.sees("Cave {depth}. Press Space to cry out, and an arrow to fly.")
 }
+
+// A player who has just left this cave, and each one before it, with this much energy.
+fn player_leaving(depth: Int, energy: Int) -> Player {
+  var player = Player {}
+  for _ in 0..depth {
+    player.press("\r")
+    app.leave_with(edit player.app, energy)
+  }
+
+  player
+}
+
+test "a bat lasts just as long as the energy that it carried over, and then starts over with 25s" {
+  (depth, ticks, shown) = each((1, 420, "energy 14s"), (2, 585, "energy 20s"))
+  var player = player_leaving(depth, ticks)
+  expect player.sees(shown)
+  player.press("\r")
+  expect player.sees(shown) and player.status().contains("cave {depth + 1}")
+
+  // Steering one way and then back makes the bat hover.
+  player.press("da")
+  player.wait(ticks - 1)
+  expect player.app.is_running()
+  player.wait(1)
+  expect player.sees("Too hungry")
+  player.press("\r")
+  expect player.sees("energy 25s") and player.sees("cave 1") and player.game().bat.energy == 750
+}
+
+test "waiting at the exit, at the next cave's start or at the question costs no energy" {
+  var player = player_leaving(1, 16 * 30)
+  player.wait(300)
+  player.press("\r")
+  player.wait(300)
+  player.press("q")
+  expect player.is_asked()
+  player.press("p")
+  expect player.sees(cave_2_notice) and player.sees("energy 16s")
+  expect player.game().bat.energy == 16 * 30
+}
