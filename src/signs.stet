@@ -124,6 +124,7 @@ fn draw_title(edit frame: Frame) {
   for line in instructions { lines.push((line, text_light)) }
   lines.push(("", text_light))
   lines.push(("Eat moths {picture.moth_mark} to keep flying, and keep off the rock.", moth_light))
+  lines.push(("Your energy carries over to the next cave.", moth_light))
   lines.push(("Owls {picture.owl_mark} hunt by your clicks. A cry dazes them.", hurt_light))
   lines.push(("Find the green exit. The arrow points toward it.", exit_light))
   lines.push(("", text_light))

@@ -110,6 +110,28 @@ test "the title explains the calls and the owls, and keeps its prompt on a short
   expect player.sees("Press Enter")
 }
 
+test "the title says that energy carries over, and shows whole at 80 by 24, with its bat" {
+  var player = Player {}
+  lines = player.frame().text().lines().map(line => Text(line.trim()))
+  expect lines.filter(line => not line.is_empty()) == [
+    "▄▄█▀    ▄ ▄    ▀█▄▄",
+    "▄█████▄▄▄ ███ ▄▄▄█████▄",
+    "█████████████████████████",
+    "█▀  ▀█▀ ▀▀█████▀▀ ▀█▀  ▀█",
+    "▀█▀",
+    "B A T   I N   A   B L A C K   C A V E",
+    "Arrows, WASD  fly; steer backward to hover",
+    "Space         cry: see far, but scatter the moths",
+    "C or K        click: see near, and sneak up",
+    "P, Q          pause, quit",
+    "Eat moths ж to keep flying, and keep off the rock.",
+    "Your energy carries over to the next cave.",
+    "Owls Ö hunt by your clicks. A cry dazes them.",
+    "Find the green exit. The arrow points toward it.",
+    "Press Enter to begin",
+  ]
+}
+
 test "the arrow points to the exit, and the first hint goes at the first call" {
   var player = Player {}
   player.press("\r")
