@@ -7,7 +7,7 @@ import ./bat {
 import ./cave { Cave }
 import ./echo { Glimmers, could_be_at, has_aged, is_touching, is_true_now, without_moth }
 import ./geometry { Direction, Point, is_within_a_step }
-import ./level { Level }
+import ./level { Level, is_enough }
 import ./moth { Moth, has_carried_on, is_loud_at, may_fly_to }
 import ./owl { Owl, can_strike, has_struck_if_able, has_taken_turn, is_clear_of_rock }
 import ./sound { Call, Ring, have_spread }
@@ -60,7 +60,8 @@ pub type Game {
 // The bat keeps the energy that it arrives with. But every cave has to be one that it can finish,
 // so a bat that would starve on the level's route gets just enough not to.
 pub fn Game.new(level: Level, energy: Energy) -> Game {
-  claim result.bat.energy >= energy
+  claim result.bat.energy >= energy and is_enough(level.plan, result.bat.energy)
+  claim every less in energy..result.bat.energy { not is_enough(level.plan, less) }
   claim result.rings.is_empty() and result.glimmers.echoes.is_empty() and result.crumbs.is_empty()
   claim every owl in result.owls { owl.state is :asleep }
 

@@ -46,9 +46,21 @@ pub fn Level.new(width: Size, height: Size, depth: Depth, edit rng: Rng) -> Leve
 
 // The least energy with which a silent bat can fly the route at half speed.
 pub fn Level.least_energy(self) -> Energy {
+  claim every energy: Energy { is_enough(@plan, energy) == (energy >= result) }
+
   // A full stomach can waste a meal, but never one that the bat needs, since the level is winnable.
   var uneaten = copy @plan.moths, least = 0
   for step in 1..@plan.route.size {
+    invariant uneaten == moths_left(@plan, step - 1)
+    invariant every energy: Energy { lasts(@plan, energy, step - 1) == (energy >= least) }
+
+    prove every energy: Energy {
+      (energy_left(@plan, energy, step - 1) > energy_per_step)
+        == (energy + net_gain(@plan, step - 1) > energy_per_step)
+    } by {
+      fullness_starves_no_bat(@plan, energy, step - 1)
+    }
+
     meals = @plan.moths.size - uneaten.size
     least = max(least, step * energy_per_step - meals * bat.moth_energy + 1)
     uneaten.retain(moth => not bat.can_catch_from(@plan.route[step], @plan.cave, moth))
@@ -178,8 +190,9 @@ pub fn can_be_finished(plan: Plan) -> Bool {
   // A bat can't save a moth for later. It eats each one as soon as it's in reach, hungry or not.
   var uneaten = copy plan.moths, energy = bat.starting_energy
   for step in 1..plan.route.size {
-    invariant uneaten == moths_left(plan, step - 1) and energy == energy_left(plan, step - 1)
-    invariant every i in 1..step { energy_left(plan, i - 1) > energy_per_step }
+    invariant uneaten == moths_left(plan, step - 1)
+    invariant energy == energy_left(plan, bat.starting_energy, step - 1)
+    invariant lasts(plan, bat.starting_energy, step - 1)
     invariant every i in 1..step {
       any way in Direction.all { plan.route[i] == plan.route[i - 1].step(way) }
     }
@@ -196,8 +209,8 @@ pub fn can_be_finished(plan: Plan) -> Bool {
   true
 }
 
-// The route leads to the exit with room to fly, and the bat has more than enough energy for each
-// step. Every moth is where a bat has room too, and none is in reach before the flight begins.
+// The route leads to the exit with room to fly, and the energy that a run starts with is enough for
+// it. Every moth is where a bat has room too, and none is in reach before the flight begins.
 pub spec fn is_winnable(plan: Plan) -> Bool {
   has_air_around(plan.cave, plan.start)
     and plan.start != plan.exit
@@ -205,7 +218,15 @@ pub spec fn is_winnable(plan: Plan) -> Bool {
     and plan.route[plan.route.size - 1] == plan.exit
     and (every moth in plan.moths { has_air_around(plan.cave, moth) })
     and (every moth in plan.moths { not is_under_wing(plan.start, plan.cave, moth) })
-    and every step in 1..plan.route.size { energy_left(plan, step - 1) > energy_per_step }
+    and is_enough(plan, bat.starting_energy)
+}
+
+// A silent bat that begins with this energy can fly the whole route at half speed.
+pub spec fn is_enough(plan: Plan, energy: Int) -> Bool { lasts(plan, energy, plan.route.size - 1) }
+
+// It has more than enough for each of this many steps.
+spec fn lasts(plan: Plan, energy: Int, steps: Int) -> Bool {
+  every done in 0..steps { energy_left(plan, energy, done) > energy_per_step }
 }
 
 // The moths that a silent bat hasn't caught, after this many steps of the route.
@@ -214,9 +235,26 @@ pub spec fn moths_left(plan: Plan, steps: Int) -> [Point] {
   moths_left(plan, steps - 1).filter(moth => not is_under_wing(plan.route[steps], plan.cave, moth))
 }
 
-// Its energy by then, if it began with the least that a bat can, and has flown at half speed.
-pub spec fn energy_left(plan: Plan, steps: Int) -> Int {
-  if steps <= 0 { return bat.starting_energy }
+// Its energy by then, if it began with `energy`, and has flown at half speed.
+pub spec fn energy_left(plan: Plan, energy: Int, steps: Int) -> Int {
+  if steps <= 0 { return energy }
   meals = moths_left(plan, steps - 1).size - moths_left(plan, steps).size
-  min(energy_left(plan, steps - 1) - energy_per_step + meals * bat.moth_energy, bat.full_energy)
+  unfed = energy_left(plan, energy, steps - 1) - energy_per_step
+  min(unfed + meals * bat.moth_energy, bat.full_energy)
+}
+
+// What it would have gained or lost by then, if it could hold any amount.
+spec fn net_gain(plan: Plan, steps: Int) -> Int {
+  (plan.moths.size - moths_left(plan, steps).size) * bat.moth_energy - steps * energy_per_step
+}
+
+// A bat has either wasted no food, or has been full, and so is as well off as the bat that the
+// level was checked for.
+proof fn fullness_starves_no_bat(plan: Plan, energy: Int, steps: Int) {
+  require steps >= 0
+  claim energy_left(plan, energy, steps) <= energy + net_gain(plan, steps)
+  claim energy_left(plan, energy, steps)
+    >= min(energy + net_gain(plan, steps), energy_left(plan, bat.starting_energy, steps))
+
+  if steps > 0 { fullness_starves_no_bat(plan, energy, steps - 1) }
 }

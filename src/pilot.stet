@@ -18,17 +18,18 @@ pub fn play(level: Level, energy: Energy, pause: Pause, edit rng: Rng) -> Game {
 
   plan = level.plan
   var game = Game.new(level, energy)
+  spec first_energy = game.bat.energy
   for step in 1..plan.route.size {
     invariant is_ready(game) and game.bat.at == plan.route[step - 1]
     invariant perches(game) == moths_left(plan, step - 1)
-    invariant game.bat.energy >= energy_left(plan, step - 1) - pause
+    invariant game.bat.energy >= energy_left(plan, first_energy, step - 1) - pause
 
     way = way_to(plan.route[step - 1], plan.route[step])
     fly_a_cell(edit game, way, edit rng)
     if game.stage is :escaped { break }
     prove game.bat.at == plan.route[step] and step + 1 < plan.route.size
     prove perches(game) == moths_left(plan, step)
-    prove game.bat.energy >= energy_left(plan, step)
+    prove game.bat.energy >= energy_left(plan, first_energy, step)
     game.steer(way.opposite())
     wait(edit game, pause, edit rng)
     if game.stage is :escaped { break }
