@@ -79,6 +79,10 @@ These hold for every key and tick that doesn't panic. That none does is only tes
   arrived. That's proved of the game's own steering and ticks, in src/pilot.stet. The moths that you
   scatter, and the energy that you spend on cries, crashes and the owls that you wake, are your own
   affair.
+- **Energy carries over.** Going on to the next cave never costs energy, and nor does waiting at the
+  exit or at the start. A run always starts with 25 seconds. A bat that arrives with enough to fly a
+  cave's planned route at half speed keeps exactly that, and any other gets the least that's enough.
+  That the route is direct enough for 13 seconds to need no top-up is only tested, in a few caves.
 - **You see only by your calls.** Until the flight is over, the picture lights no cell but those of
   echoes and rings, and those within a cell of the bat or 3 of a moth that it has just eaten. It only
   shows a moth or an owl where there's an echo of one. This proof stops before the picture is put on
@@ -104,8 +108,9 @@ enough moths, so a fault in the digging can't give you one that's impossible.
 - That the screen shows the bat and each ring and echo in its place, and as the right thing. Tests
   look at every character on every tick of flights that scroll, eat and crash, in full color and in
   few colors. They also look for every wall once a flight is over.
-- That a seed gives the caves that it did before there were owls, and the same owls however you play.
+- That a seed gives the caves that it did before there were owls, and the same owls however you play,
+  whatever energy you leave each cave with.
 - That an owl's red and gray differ in 16 colors, that "Owl!" shows while one hunts, and that the
   status line fits 40 columns.
-- The keys, the words on the screen, pausing, and the way from one cave to the next.
+- The keys, the words on the screen, pausing, and that the count of moths carries over.
 - That the question shows in place of any other notice, over the picture as it was.

@@ -51,6 +51,8 @@ fn App.is_run_under_way(self) -> Bool {
   }
 }
 
+spec fn App.energy(self) -> Int { @game?.bat.energy else 0 }
+
 // Returns whether the program should end. A new cave is `width` by `height` cells.
 pub fn App.obey(edit self, command: Command, width: Size, height: Size) -> Bool {
   // Only a yes to the question quits a run. With no run under way, there's no need to ask.
@@ -82,6 +84,22 @@ pub fn App.obey(edit self, command: Command, width: Size, height: Size) -> Bool 
       or (command is :steer(_) | :call(_)
         and old @mode is :playing
         and (old self).game?.stage == some(:roosting)))
+
+  // No key costs a bat any energy once it has escaped, and until then, only a call can.
+  claim if (old self).game?.stage is some(:escaped) { @energy() >= (old self).energy() }
+  claim if (old self).game?.stage is some(:roosting | :flying) and command is not :call(_) {
+    @energy() == (old self).energy()
+  }
+
+  // The bat arrives in the next cave with what it had at the exit. A run starts with 25 seconds.
+  claim if command is :proceed and old @mode is not :asking {
+    match (old self).game?.stage {
+      some(:escaped) => @depth == old @depth + 1
+        and any level: Level { identical(@game, some(Game.new(level, (old self).energy()))) }
+      none | some(:starved | :caught) => @depth == 1 and @energy() == 25 * game.ticks_per_second
+      some(:roosting | :flying) => identical(@game, old @game)
+    }
+  }
 
   if @mode is :asking {
     if command is :pause | :proceed { @mode = :playing }
@@ -143,6 +161,9 @@ pub fn App.tick(edit self) {
   claim @mode == old @mode
   claim @is_run_under_way()
     == ((old self).is_run_under_way() and @game?.stage is not some(:starved | :caught))
+
+  // Waiting costs no energy, whether at the exit, at the start of a cave or in a pause.
+  claim if not (old self).is_running() { not @is_running() and @energy() == (old self).energy() }
 
   if @mode is :playing and edit @game is some(current) { current.tick(edit @moth_rng) }
 }
