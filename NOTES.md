@@ -50,11 +50,8 @@
   than the one before.
 - The bat doesn't get hungry in a new cave until its first move or call. Hovering then tires it as
   much as flying does.
-- The bat holds at most 40 seconds of energy. It begins cave 1 with 25, also when starting over. It
-  begins each later cave with exactly what it had at the last exit, counting a moth that it ate on
-  that tick.
-- The one exception is for rule 4. A bat that arrives with too little to fly the new cave's planned
-  route in silence, at half speed, begins with the least that's enough for that.
+- The energy that carries over isn't rounded to seconds, and counts a moth that's eaten on the tick
+  of the escape. Starting over begins with 25 seconds again.
 - Reaching the exit on the tick when the energy runs out is an escape.
 - A crash stops the bat. Bumping the rock again before it has moved costs nothing.
 - The bat needs a moment's breath between two calls of one kind. It won't make a cry that would take
@@ -91,3 +88,4 @@
   "Owl!". To make room, the gauge shrinks, and then the count of moths goes.
 - After a flight, the whole cave is shown, with its owls on top of anything else. After starving or
   an owl's last strike, the game starts over from cave 1, with new caves, and nothing is saved.
+  The seed goes on from the last cave that was dug, so those depend on how far the earlier runs got.
