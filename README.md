@@ -44,7 +44,9 @@ red if it's hunting, and otherwise gray. While any is hunting, the status line s
 It needs a Unicode terminal, and looks best in full color at 80 by 24 or more.
 
 ## What's proved
-These hold for every key and tick that doesn't panic. That none does is only tested.
+The game moves in ticks, 30 to a second. These rules hold for every move, call and tick that doesn't
+panic. It's only tested that none panics, that each key does what the table above says, and that the
+ticks keep time with the clock.
 - **Rings.** A call that the bat has the breath and energy for starts one ring, where the bat is.
   The ring keeps that origin, grows by a cell each tick, and lasts to its full reach and no farther.
   It's too thick for a moth or an owl to cross between two ticks.
@@ -52,9 +54,10 @@ These hold for every key and tick that doesn't panic. That none does is only tes
   doesn't so much as graze rock, and strikes rock only beside air that has such a line. So it
   can light a cell of wall that's just inside a shadow.
 - **Moths.** A resting moth stays put until a ring reaches it loudly enough, and then takes fright.
-  A fleeing one moves at most a cell in a tick, to where a bat has room, and holds still while a
-  ring passes. No moth appears, and one goes just when it's under the bat's wings with no rock in
-  between.
+  That a cry is always loud enough, and a click only from close by, is only tested. A fleeing moth
+  moves at most a cell in a tick, to where a bat has room, and holds still while a ring passes. No
+  new moth appears. One is eaten whenever it's under the bat's wings with no rock in between, and
+  none vanishes otherwise.
 - **A frightened moth gets away.** It doesn't settle less than 4 cells from where a ring last
   frightened it, unless no route with room to fly leads it that far. That it does fly off and settle,
   within three seconds, is only tested.
@@ -63,34 +66,34 @@ These hold for every key and tick that doesn't panic. That none does is only tes
   toward the place of that click. Until you click in a cave, no owl there moves or harms you. That it
   does fly, in a straight line and at twice your speed, is only tested.
 - **Cries and strikes.** A cry that reaches an owl dazes it for 4 seconds, whatever clicks come with
-  it or after. An owl strikes just when it's hunting, its wait is over, and you're within 3 cells
-  with no rock between, and not at the exit. Each strike takes 8 seconds of energy, or all that's
-  left, and dazes that owl.
-- **Owls begin at a distance,** where a bat has room, at least 16 cells from the start and 7 from the
-  exit. How many there are, and that one guards the way out, is only tested.
+  it or after. An owl strikes when, and only when, it's hunting, its wait is over, and you're within
+  3 cells with no rock between, and not at the exit. Each strike takes 8 seconds of energy, or all
+  that's left, and dazes that owl.
+- **Owls begin at a distance.** The places that are chosen for them have room for a bat, and are at
+  least 16 cells from the start and 7 from the exit. It's only tested that the owls are then put in
+  those places, that there's the right number, and that one guards the way out.
 - **Echoes are truthful.** Each cell that a ring is touching shows what's in it at that tick, and
   whether an owl there is hunting. An owl hides a moth in its own cell. Any other cell keeps the echo
   that it had, until that has lasted its lifetime, or it's a moth's and a moth is eaten there. A ring
   finds each moth or owl in one cell at most, so it never shows one as two.
 - **Nothing gets into the rock.** The bat, the moths and the owls are always in air, and never skip a
   cell.
-- **Every cave can be finished.** Each cave that's played has a route to the exit that never brushes
-  rock. A silent bat that's steered along it escapes, at full speed or half, however hungry it
-  arrived. That's proved of the game's own steering and ticks, in src/pilot.stet. The moths that you
-  scatter, and the energy that you spend on cries, crashes and the owls that you wake, are your own
-  affair.
+- **Every cave can be finished.** Each cave that's played has a planned route to the exit that never
+  brushes rock. A bat that follows it in silence escapes, at full speed or half, however hungry it
+  arrived. But you aren't shown that route, and the proof doesn't allow for finding it, or for cries,
+  crashes, scattered moths or woken owls. If you arrive very hungry, one cry can be too many.
 - **Energy carries over.** Going on to the next cave never costs energy, and nor does waiting at the
-  exit or at the start. A run always starts with 25 seconds. A bat that arrives with enough to fly a
-  cave's planned route at half speed keeps exactly that, and any other gets the least that's enough.
-  That the route is direct enough for 13 seconds to need no top-up is only tested, in a few caves.
+  exit or at the start. A run always starts with 25 seconds. A later cave starts with exactly what
+  you had, or with the game's estimate of what its planned route needs at half speed, whichever is
+  more. That the estimate isn't too generous is only tested: in a few caves, a bat that arrives with
+  13 seconds gets no top-up.
 - **You see only by your calls.** Until the flight is over, the picture lights no cell but those of
   echoes and rings, and those within a cell of the bat or 3 of a moth that it has just eaten. It only
   shows a moth or an owl where there's an echo of one. This proof stops before the picture is put on
   the screen, and says nothing of colors, or that anything is drawn at all.
 - **A stray key can't end a run.** A run begins at the first move or call, and lasts until the bat
   starves or an owl gets it. During one, asking to quit brings up the question, and only a yes to
-  that quits. At any other time, asking to quit does so at once. This proof starts once a key has
-  been read as a command, so which key means what is only tested, as is Ctrl-C.
+  that quits. At any other time, asking to quit does so at once. Ctrl-C is outside this proof.
 - **Asking costs nothing.** The question stays until you answer it. Asking, going on, and any keys
   and ticks in between change nothing in the game, except that going on ends a pause.
 
@@ -109,7 +112,8 @@ enough moths, so a fault in the digging can't give you one that's impossible.
   look at every character on every tick of flights that scroll, eat and crash, in full color and in
   few colors. They also look for every wall once a flight is over.
 - That a seed gives the caves that it did before there were owls, and the same owls however you play,
-  whatever energy you leave each cave with.
+  whatever energy you leave each cave with. That's for the first run, since starting over digs new
+  caves.
 - That an owl's red and gray differ in 16 colors, that "Owl!" shows while one hunts, and that the
   status line fits 40 columns.
 - The keys, the words on the screen, pausing, and that the count of moths carries over.
