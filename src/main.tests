@@ -1,7 +1,9 @@
 // These tests run the real main on a fake terminal. Time is simulated, so waiting takes no time.
 import sockets { FakeSignals }
 import system { FakeEnv, FakeLog, FakeStdin, FakeStdout }
+import tasks
 import unix { FakeTerminal }
+import extra/tui
 
 with Env = FakeEnv.new(),
   Log = FakeLog.new(),
@@ -47,4 +49,59 @@ test "the terminal is put back after SIGTERM" {
 test "it says so if there's no terminal" {
   Terminal.attached = false
   expect main() == 1 and Log.lines.any(line => line.contains("can't use the terminal"))
+}
+
+// The way to a terminal, which takes no output from the start of each stall to its end, and takes
+// `lag` over any other write.
+type Link { opened: MonotonicTime, stalls: List<(Duration, Duration)>, lag: Duration }
+
+fn Link.new(stalls: [(Duration, Duration)] = [], lag: Duration = 0s) -> Link {
+  Link { opened: Clock.monotonic(), stalls, lag }
+}
+
+Link is Stdout {
+  forward write, flush
+
+  fn write_unbuffered(self, data: [u8], more_ms: Int) -> Stdout.write_unbuffered {
+    now = Clock.monotonic() - @opened
+    stall = @stalls.first_where(((start, end)) => start <= now < end)
+    _ = tasks.sleep(if stall is some((_, end)) { end - now } else { @lag })
+    Stdout.write_unbuffered(data, more_ms)
+  }
+}
+
+// Runs main, and returns what the terminal shows at each of these times. Then it presses Ctrl-C.
+fn screens_at(times: [Duration], link: Link) -> List<Text> {
+  Stdin.after(times[times.size - 1] + 1s, "\x03")
+  (exit_code, screens) = tasks.all(
+    () => with Stdout = link { main() },
+    () => times.map(time => {
+      _ = tasks.sleep(link.opened + time - Clock.monotonic())
+      var pane = tui.Pane.new(80, 24, 0)
+      _ = pane.push(Stdout.out)
+      pane.frame(0).text()
+    }),
+  )
+
+  expect exit_code == 130
+  screens
+}
+
+fn seconds_left(screen: Str) -> Int {
+  (_, some(rest)) = screen.cut_text("energy") else panic("it has no status line")
+  rest.cut('s').0.trim().to_int() else panic("it shows no energy")
+}
+
+test "P, Q or Esc stops the flight in time, though the screen is stuck for 30 seconds" {
+  run_as_written()
+  (key, notice) = each(("p", "Paused"), ("q", "Quit?"), ("\x1b", "Quit?"))
+  Env.arguments = ["--seed", "3"]
+  Stdin.after(1s, "\r ")
+  Stdin.after(3100ms, key)
+  Stdin.after(33s, "p")
+  screens = screens_at([32s, 36s], Link([(1100ms, 31100ms)]))
+  expect screens[0].contains(notice) and seconds_left(screens[0]) >= 21
+
+  // The flight then goes on at its usual pace.
+  expect seconds_left(screens[1]) == seconds_left(screens[0]) - 3
 }
