@@ -105,3 +105,57 @@ test "P, Q or Esc stops the flight in time, though the screen is stuck for 30 se
   // The flight then goes on at its usual pace.
   expect seconds_left(screens[1]) == seconds_left(screens[0]) - 3
 }
+
+type Millis = Int where 0 <= it <= 3000
+type Stop = p | q | escape
+
+table Fidget | keys: Str {
+  escape     | "\x1b"
+  quit       | "q"
+  letter     | "d"
+  arrow      | "\x1b[A"
+  cry        | " "
+}
+
+test "however the screen stalls or lags, a flight ends within a second of the key that stops it" (
+  stalls: [(Millis, Millis); 3],
+  lag: Millis?,
+  flown: Millis,
+  stop: Stop,
+  fidgets: [Fidget?; 3],
+) {
+  run_as_written()
+  Env.arguments = ["--seed", "3"]
+  (Terminal.columns, Terminal.rows) = (44, 4)  // A small screen is quick to draw.
+  Stdin.after(1s, "\r")
+  for at in 0..=flown by 400 { Stdin.after(1s + at * 1ms, "c") }
+  stopped = 1001ms + flown * 1ms
+  Stdin.after(stopped, match stop {
+    :p => "p"
+    :q => "q"
+    :escape => "\x1b"
+  })
+
+  // A player who sees nothing happen tries other keys. None of these means to go on.
+  for i, fidget in fidgets {
+    if fidget is some(tried) { Stdin.after(stopped + (i + 1) * 200ms, tried.keys) }
+  }
+
+  link = Link(
+    stalls.map(((start, length)) => (1s + start * 1ms, 1s + (start + 3 * length) * 1ms)),
+    (lag else 0) * 1ms,
+  )
+
+  screen = screens_at([60s], link)[0]
+  expect screen.contains("Paused") or screen.contains("Quit?")
+  expect seconds_left(screen) >= (25_000 - flown - 1000).ceil_div(1000)
+}
+
+test "a slow screen doesn't keep keys waiting, and Esc isn't taken for Alt with the next key" {
+  run_as_written()
+  Stdin.after(1s, "\rc")
+  Stdin.after(2s, "\x1b")
+  Stdin.after(3s, each(Fidget.all).keys)
+  screen = screens_at([8s], each(Link([(1100ms, 5s)]), Link(lag: 1400ms)))[0]
+  expect screen.contains("Quit?") and seconds_left(screen) >= 23
+}
