@@ -34,6 +34,8 @@
     reached it, so it never harms a bat that hasn't clicked in that cave.
 11. **Going on to the next cave never costs me energy,** however long I wait first.
 12. **A seed gives the same rock, exits, moths and owls, however I play.**
+13. **A flight never runs on for more than a second after I press P, Q or Esc,** even if the screen
+    is stuck. README.md gives the one kind of stall that the game can't notice.
 
 ## Other rules
 - While a run is under way, Q or Esc shows "Quit? Press Y to quit, or P to go on." in place of any

@@ -43,6 +43,11 @@ red if it's hunting, and otherwise gray. While any is hunting, the status line s
 ## The terminal
 It needs a Unicode terminal, and looks best in full color at 80 by 24 or more.
 
+While the terminal takes no output, time stands still, and your keys are still obeyed. But the game
+can't notice a stall in which something on the way, such as ssh, goes on taking its output and stores
+it up. The bat then flies on unseen until that's full. P, Q or Esc stops it as soon as the key gets
+through, which on a link that's dead both ways may be too late.
+
 ## What's proved
 The game moves in ticks, 30 to a second. These rules hold for every move, call and tick that doesn't
 panic. It's only tested that none panics, that each key does what the table above says, and that the
@@ -116,5 +121,6 @@ enough moths, so a fault in the digging can't give you one that's impossible.
   caves.
 - That an owl's red and gray differ in 16 colors, that "Owl!" shows while one hunts, and that the
   status line fits 40 columns.
+- That P, Q or Esc stops a flight within a second, however the screen stalls or lags.
 - The keys, the words on the screen, pausing, and that the count of moths carries over.
 - That the question shows in place of any other notice, over the picture as it was.

@@ -7,6 +7,7 @@ import screen_io { ScreenIo }
 import terminal
 import extra/term_ui as ui
 import ./app { App }
+import ./backlog { Backlog, Unsent, ViaBacklog }
 import ./picture { Shading }
 import ./view
 
@@ -20,6 +21,16 @@ Options is cli.Cli { seed as "--seed N" }
 // How long the program has to finish after a signal such as SIGTERM.
 const time_to_stop = 5s
 
+fn run_view(edit app: App, shading: Shading) -> ui.Ending {
+  ui.run(
+    edit app,
+    ui.Options { uses_mouse: false },
+    (edit draft, edit provider) => with ui.View = edit provider {
+      view.show(edit draft, shading, backlog.is_screen_stuck())
+    },
+  )
+}
+
 // Takes over the terminal, runs the view until it ends, and then puts the terminal back.
 fn run_on_screen(edit app: App) -> ui.Ending {
   shading: Shading = if terminal.palette(:output) is :ansi256 | :true_color {
@@ -28,14 +39,10 @@ fn run_on_screen(edit app: App) -> ui.Ending {
     :coarse
   }
 
-  (ending, received) = terminal.full_screen(time_to_stop, screen => with ScreenIo = screen.io() {
-    ui.run(
-      edit app,
-      ui.Options { uses_mouse: false },
-      (edit draft, edit provider) => with ui.View = edit provider {
-        view.show(edit draft, shading)
-      },
-    )
+  (ending, received) = terminal.full_screen(time_to_stop, screen => {
+    with ScreenIo = screen.io(), Backlog = Unsent.new() {
+      backlog.send_during(() => with ScreenIo = ViaBacklog {} { run_view(edit app, shading) })
+    }
   })
 
   // If a signal stopped the program, it exits by that signal once main has returned.

@@ -159,3 +159,11 @@ test "a slow screen doesn't keep keys waiting, and Esc isn't taken for Alt with 
   screen = screens_at([8s], each(Link([(1100ms, 5s)]), Link(lag: 1400ms)))[0]
   expect screen.contains("Quit?") and seconds_left(screen) >= 23
 }
+
+test "a key gets through, though each frame takes about a tick to send, or several" {
+  run_as_written()
+  Stdin.after(1s, "\r ")
+  Stdin.after(1300ms, each("q", "\x1b"))
+  screen = screens_at([6s], Link(lag: each(10ms, 30ms, 34ms, 50ms, 70ms, 100ms, 600ms)))[0]
+  expect screen.contains("Quit?") and seconds_left(screen) >= 23
+}
