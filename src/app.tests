@@ -8,10 +8,15 @@ fn started(seed: u64) -> App {
 
 fn App.current(self) -> Game { @game else panic("it's at the title") }
 
-// Flies the route that was planned for the first cave.
-fn App.escape(edit self, seed: u64) {
+// The route that's planned for one of a seed's caves.
+pub fn route_of(seed: u64, depth: Depth) -> List<Point> {
   var rng = random.stream(seed, 0)
-  route = Level.new(80, 46, 1, edit rng).plan.route
+  List.filled_by(depth, i => Level.new(80, 46, i + 1, edit rng))[depth - 1].plan.route
+}
+
+fn App.escape(edit self, seed: u64) { @fly(route_of(seed, @depth)) }
+
+fn App.fly(edit self, route: [Point]) {
   for step in 1..route.size {
     way = Direction.all.first_where(way => route[step - 1].step(way) == route[step])
       else panic("it jumps")
@@ -225,4 +230,46 @@ test "a bat that's too hungry to finish the next cave gets just enough, and no o
   leave_with(edit app, left)
   app.proceed(80, 46)
   expect app.depth == 2 and app.current().bat.energy == begun
+}
+
+// Hovers and clicks until the flight is over.
+fn App.click_to_death(edit self) {
+  if @current().bat.heading is some(way) { @steer(way.opposite()) }
+  while not @current().is_over() {
+    @call(:click)
+    @tick()
+  }
+}
+
+test "after starving in cave 1, a seed gives the same cave 1, twice over" {
+  var app = started(3)
+  first = app.current()
+  for _ in 0..2 {
+    app.click_to_death()
+    expect app.current().stage is :starved
+    app.proceed(80, 46)
+    expect app.current().exit == Point { x: 76, y: 37 } and app.current() == first
+  }
+}
+
+test "after starving or being caught in cave 2, a seed gives the same caves 1 and 2" {
+  var app = started(3)
+  first = app.current()
+  leave_with(edit app, 750)
+  app.proceed(80, 46)
+  second = app.current()
+  end = each(game.Stage.starved, game.Stage.caught)
+  if end is :caught {
+    route = route_of(3, 2)
+    near = route.find_where(at => at.is_within(6, second.owls[0].at)) else panic("it's no guard")
+    app.fly(route[..=near])
+  }
+
+  app.click_to_death()
+  expect app.current().stage == end and (app.current().owls != second.owls) == (end is :caught)
+  app.proceed(80, 46)
+  expect app.current().exit == Point { x: 76, y: 37 } and app.current() == first
+  leave_with(edit app, 750)
+  app.proceed(80, 46)
+  expect app.current() == second
 }

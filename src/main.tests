@@ -167,3 +167,15 @@ test "a key gets through, though each frame takes about a tick to send, or sever
   screen = screens_at([6s], Link(lag: each(10ms, 30ms, 34ms, 50ms, 70ms, 100ms, 600ms)))[0]
   expect screen.contains("Quit?") and seconds_left(screen) >= 23
 }
+
+test "starting over brings the same cave with --seed, and a new one without" {
+  run_as_written()
+  has_seed = each(false, true)
+  if has_seed { Env.arguments = ["--seed", "3"] }
+  for start in [1s, 31s, 61s] { Stdin.after(start, "\rc") }
+
+  // The whole cave is shown once the bat has starved.
+  screens = screens_at([30s, 60s, 90s], Link())
+  expect screens.all(screen => screen.contains("Too hungry"))
+  expect Set.of(screens).size == if has_seed { 1 } else { 3 }
+}
