@@ -273,3 +273,29 @@ test "after starving or being caught in cave 2, a seed gives the same caves 1 an
   app.proceed(80, 46)
   expect app.current() == second
 }
+
+// How one cave is played: some ticks after a call, and then the way that the flight ends.
+data Visit { call: Call, ticks: Stay, end: End }
+type Stay = Int where 0 <= it <= 40
+type End = escaped(Energy) | starved | caught
+
+test "in every run, however the others went, each cave is the one that the seed first gave" (
+  seed: u64,
+  visits: List<Visit>,
+) {
+  var rng = random.stream(seed, 0), levels = List<Level>(), app = App.new(seed)
+  _ = app.obey(:proceed, 48, 40)
+  for visit in visits.first_items(8) {
+    if app.depth > levels.size { levels.push(Level.new(48, 40, app.depth, edit rng)) }
+    expect app.current() == Game.new(levels[app.depth - 1], app.current().bat.energy)
+    app.call(visit.call)
+    for _ in 0..visit.ticks { app.tick() }
+    app.game = match visit.end {
+      :escaped(energy) => game.escaped_with(app.current(), energy)
+      :starved => game.ended_by(app.current(), :starved)
+      :caught => game.ended_by(app.current(), :caught)
+    }
+
+    _ = app.obey(:proceed, 48, 40)
+  }
+}

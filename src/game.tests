@@ -477,3 +477,5 @@ pub fn escaped_with(game: Game, energy: Energy) -> Game {
 pub fn with_moth_at_exit(game: Game, energy: Energy) -> Game {
   Game { ..game, bat: Bat.new(game.exit.offset(-2, -2), energy), moths: [Moth.new(game.exit)] }
 }
+
+pub fn ended_by(game: Game, stage: Stage) -> Game { Game { ..game, stage } }
