@@ -33,7 +33,8 @@
 10. **An owl knows only what it has heard.** It moves only toward the place of a click whose ring
     reached it, so it never harms a bat that hasn't clicked in that cave.
 11. **Going on to the next cave never costs me energy,** however long I wait first.
-12. **A seed gives the same rock, exits, moths and owls, however I play.**
+12. **A seed gives the same rock, exits, moths and owls in every run, however I play,** on a terminal
+    that stays the same size. They're the ones that its first run has always had.
 13. **A flight never runs on for more than a second after I press P, Q or Esc,** even if the screen
     is stuck. README.md gives the one kind of stall that the game can't notice.
 
@@ -89,5 +90,4 @@
 - From 40 columns up, the status line keeps the energy in seconds, the cave, the exit arrow and any
   "Owl!". To make room, the gauge shrinks, and then the count of moths goes.
 - After a flight, the whole cave is shown, with its owls on top of anything else. After starving or
-  an owl's last strike, the game starts over from cave 1, with new caves, and nothing is saved.
-  The seed goes on from the last cave that was dug, so those depend on how far the earlier runs got.
+  an owl's last strike, the game starts over from cave 1, and nothing is saved.

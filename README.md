@@ -5,8 +5,8 @@ calls. Eat moths to keep flying, keep off the rock, and find the green exit to t
 cave.
 
     stet build
-    tmp/main             # new caves each time
-    tmp/main --seed 11   # the same caves each time, on a terminal of the same size
+    tmp/main             # new caves in every run
+    tmp/main --seed 11   # the same caves in every run, on a terminal of the same size
 
 | Key | What it does |
 |-|-|
@@ -117,8 +117,8 @@ enough moths, so a fault in the digging can't give you one that's impossible.
   look at every character on every tick of flights that scroll, eat and crash, in full color and in
   few colors. They also look for every wall once a flight is over.
 - That a seed gives the caves that it did before there were owls, and the same owls however you play,
-  whatever energy you leave each cave with. That's for the first run, since starting over digs new
-  caves.
+  whatever energy you leave each cave with. That it gives them again whenever you start over, and that
+  with no seed you get new ones.
 - That an owl's red and gray differ in 16 colors, that "Owl!" shows while one hunts, and that the
   status line fits 40 columns.
 - That P, Q or Esc stops a flight within a second, however the screen stalls or lags.

@@ -22,6 +22,8 @@ pub type App {
   // Moths have their own generator, so that a seed gives the same caves however they're played.
   cave_rng: Rng,
   moth_rng: Rng,
+  // Every run begins from this seed. If it's none, the generators go on to new caves.
+  kept_seed: u64?,
 }
   // The question only shows when there's a run to lose.
   claim if @mode is :asking { @is_run_under_way() }
@@ -30,10 +32,14 @@ pub type App {
     if old @mode is :asking { identical(self, App { ..old self, mode: @mode }) }
   }
 
-pub fn App.new(seed: u64) -> App {
+pub fn App.new(seed: u64, keeps_seed: Bool = true) -> App {
   claim not result.is_run_under_way()
 
-  App { cave_rng: random.stream(seed, 0), moth_rng: random.stream(seed, 1) }
+  App {
+    cave_rng: random.stream(seed, 0),
+    moth_rng: random.stream(seed, 1),
+    kept_seed: if keeps_seed { seed } else { none },
+  }
 }
 
 pub fn App.moths_eaten(self) -> Int { @moths_in_earlier_caves + (@game?.moths_eaten else 0) }
@@ -130,6 +136,7 @@ fn App.proceed(edit self, width: Size, height: Size) {
       @enter(@depth + 1, width, height, current.bat.energy)
     }
     :starved | :caught => {
+      if @kept_seed is some(seed) { self = App.new(seed) }
       @moths_in_earlier_caves = 0
       @enter(1, width, height, bat.starting_energy)
     }

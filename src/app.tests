@@ -255,7 +255,7 @@ test "after starving in cave 1, a seed gives the same cave 1, twice over" {
 test "after starving or being caught in cave 2, a seed gives the same caves 1 and 2" {
   var app = started(3)
   first = app.current()
-  leave_with(edit app, 750)
+  leave_with(edit app, 600)
   app.proceed(80, 46)
   second = app.current()
   end = each(game.Stage.starved, game.Stage.caught)
@@ -269,7 +269,7 @@ test "after starving or being caught in cave 2, a seed gives the same caves 1 an
   expect app.current().stage == end and (app.current().owls != second.owls) == (end is :caught)
   app.proceed(80, 46)
   expect app.current().exit == Point { x: 76, y: 37 } and app.current() == first
-  leave_with(edit app, 750)
+  leave_with(edit app, 600)
   app.proceed(80, 46)
   expect app.current() == second
 }

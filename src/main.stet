@@ -13,7 +13,7 @@ import ./view
 
 // Fly a bat through black caves, by the echoes of its calls.
 data Options {
-  seed: u64?,  // dig the same caves each time, on a terminal of the same size
+  seed: u64?,  // dig the same caves in every run, on a terminal of the same size
 }
 
 Options is cli.Cli { seed as "--seed N" }
@@ -52,7 +52,8 @@ fn run_on_screen(edit app: App) -> ui.Ending {
 
 fn main() -> u8 {
   options = cli.read<Options>("bat") catch e { return cli.report(e) }
-  var app = App.new(options.seed else Random.bytes(8).load_le64(0))
+  var app =
+    App.new(options.seed else Random.bytes(8).load_le64(0), keeps_seed: options.seed is not none)
   ending = run_on_screen(edit app) catch e {
     return io.report(1, "bat: can't use the terminal: {e}")
   }
