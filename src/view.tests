@@ -499,3 +499,43 @@ test "waiting at the exit, at the next cave's start or at the question costs no 
   expect player.sees(cave_2_notice) and player.sees("energy 16s")
   expect player.game().bat.energy == 16 * 30
 }
+
+// The rows that aren't blank, without their margins.
+fn Player.rows(edit self) -> List<Text> {
+  @frame().text().lines().map(line => Text(line.trim())).filter(line => not line.is_empty())
+}
+
+test "at 40 by 24, the title has every word that it does at 80 by 24" {
+  var player = Player {}
+  player.session.resize((40, 24))
+  expect player.rows() == [
+    "B A T   I N   A   B L A C K   C A V E",
+    "Arrows, WASD  fly; steer backward to",
+    "hover",
+    "Space         cry: see far, but scatter",
+    "the moths",
+    "C or K        click: see near, and sneak",
+    "up",
+    "P, Q          pause, quit",
+    "Eat moths ж to keep flying, and keep off",
+    "the rock.",
+    "Your energy carries over to the next",
+    "cave.",
+    "Owls Ö hunt by your clicks. A cry dazes",
+    "them.",
+    "Find the green exit. The arrow points",
+    "toward it.",
+    "Press Enter to begin",
+  ]
+}
+
+test "at 40 by 24, a long notice goes on in the next row" {
+  var player = player_leaving(1, 600)
+  player.session.resize((40, 24))
+  player.press("\r")
+  expect player.sees("Cave 2. Owls hunt by your clicks. Press")
+    and player.sees("Space to daze them.")
+  player.starve()
+  expect player.sees("Too hungry to fly. Press Enter to start")
+    and player.sees("over, or Q to quit.")
+}
