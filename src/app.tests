@@ -292,8 +292,8 @@ test "in every run, however the others went, each cave is the one that the seed 
     for _ in 0..visit.ticks { app.tick() }
     app.game = match visit.end {
       :escaped(energy) => game.escaped_with(app.current(), energy)
-      :starved => game.ended_by(app.current(), :starved)
-      :caught => game.ended_by(app.current(), :caught)
+      :starved => game.at_stage(app.current(), :starved)
+      :caught => game.at_stage(app.current(), :caught)
     }
 
     _ = app.obey(:proceed, 48, 40)

@@ -478,4 +478,8 @@ pub fn with_moth_at_exit(game: Game, energy: Energy) -> Game {
   Game { ..game, bat: Bat.new(game.exit.offset(-2, -2), energy), moths: [Moth.new(game.exit)] }
 }
 
-pub fn ended_by(game: Game, stage: Stage) -> Game { Game { ..game, stage } }
+pub fn at_stage(game: Game, stage: Stage) -> Game { Game { ..game, stage } }
+
+pub fn with_bat_in_row(game: Game, y: Int) -> Game {
+  Game { ..game, bat: Bat.new(Point { x: game.bat.at.x, y }, game.bat.energy) }
+}
