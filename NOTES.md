@@ -37,6 +37,8 @@
     that stays the same size. They're the ones that its first run has always had.
 13. **A flight never runs on for more than a second after I press P, Q or Esc,** even if the screen
     is stuck. README.md gives the one kind of stall that the game can't notice.
+14. **From 40 columns up, no notice loses a word,** if the screen has the rows for it above the status
+    line. Three rows in all are enough.
 
 ## Other rules
 - While a run is under way, Q or Esc shows "Quit? Press Y to quit, or P to go on." in place of any
@@ -91,3 +93,6 @@
   "Owl!". To make room, the gauge shrinks, and then the count of moths goes.
 - After a flight, the whole cave is shown, with its owls on top of anything else. After starving or
   an owl's last strike, the game starts over from cave 1, and nothing is saved.
+- A notice keeps to the top or bottom edge, whichever is farther from the bat. One that's too long, or
+  a line of the title, is broken between words. The title drops its bat if there's no room, and on a
+  screen that's still too short, it loses its top and keeps its prompt.

@@ -41,7 +41,9 @@ red if it's hunting, and otherwise gray. While any is hunting, the status line s
   strike. An owl that's asleep or dazed is harmless, even if you fly through it.
 
 ## The terminal
-It needs a Unicode terminal, and looks best in full color at 80 by 24 or more.
+It needs a Unicode terminal, and looks best in full color at 80 by 24 or more. From 40 columns
+up, a notice or a line of the title that's too long goes on in the next row. At 40, a notice needs a
+screen of 3 rows, and the whole title one of 21.
 
 While the terminal takes no output, time stands still, and your keys are still obeyed. But the game
 can't notice a stall in which something on the way, such as ssh, goes on taking its output and stores
@@ -122,5 +124,6 @@ enough moths, so a fault in the digging can't give you one that's impossible.
 - That an owl's red and gray differ in 16 colors, that "Owl!" shows while one hunts, and that the
   status line fits 40 columns.
 - That P, Q or Esc stops a flight within a second, however the screen stalls or lags.
+- That from 40 columns up, no notice or line of the title loses a word.
 - The keys, the words on the screen, pausing, and that the count of moths carries over.
 - That the question shows in place of any other notice, over the picture as it was.

@@ -1,8 +1,9 @@
 // The words on the screen: the status line, and the notices that are laid over the cave.
 import extra/tui { Frame }
+import unicode/wrapping
 import ./app { App }
 import ./bat { Energy }
-import ./game { ticks_per_second }
+import ./game { Game, ticks_per_second }
 import ./geometry { Point }
 import ./picture { Light, bat_light, exit_light, hurt_light, moth_light, wing_light }
 
@@ -60,38 +61,26 @@ fn seconds(energy: Energy) -> Text { "{energy.ceil_div(ticks_per_second)}s" }
 
 pub fn draw_notice(edit frame: Frame, app: App) {
   current = app.game else return draw_title(edit frame)
+  (text, light) = notice(app, current) else return
+  rows = wrap(text, frame.columns)
 
   // A notice keeps to the edge that's farther from the bat.
-  row = if current.bat.at.y < current.cave.height / 2 { frame.rows - 1 } else { 0 }
-  if app.mode is :asking {
-    return put_centered(edit frame, row, "Quit? Press Y to quit, or P to go on.", text_light)
-  }
+  top = if current.bat.at.y < current.cave.height / 2 { frame.rows - rows.size } else { 0 }
+  for index, row in rows { put_centered(edit frame, top + index, row, light) }
+}
 
+fn notice(app: App, current: Game) -> (Text, Light)? {
+  if app.mode is :asking { return ("Quit? Press Y to quit, or P to go on.", text_light) }
   if app.mode is :paused {
-    put_centered(edit frame, row, "Paused. Press P to fly on, or Q to quit.", text_light)
+    return ("Paused. Press P to fly on, or Q to quit.", text_light)
   }
 
   match current.stage {
-    :roosting => put_centered(edit frame, row, "Cave {app.depth}. {advice(app.depth)}", text_light)
-    :flying => {}
-    :escaped => put_centered(
-      edit frame,
-      row,
-      "You found the way on! Press Enter for cave {app.depth + 1}.",
-      exit_light,
-    )
-    :starved => put_centered(
-      edit frame,
-      row,
-      "Too hungry to fly. Press Enter to start over, or Q to quit.",
-      hurt_light,
-    )
-    :caught => put_centered(
-      edit frame,
-      row,
-      "An owl got you. Press Enter to start over, or Q to quit.",
-      hurt_light,
-    )
+    :roosting => ("Cave {app.depth}. {advice(app.depth)}", text_light)
+    :flying => none
+    :escaped => ("You found the way on! Press Enter for cave {app.depth + 1}.", exit_light)
+    :starved => ("Too hungry to fly. Press Enter to start over, or Q to quit.", hurt_light)
+    :caught => ("An owl got you. Press Enter to start over, or Q to quit.", hurt_light)
   }
 }
 
@@ -109,10 +98,34 @@ const emblem = [
 ]
 
 const instructions = [
-  "Arrows, WASD  fly; steer backward to hover        ",
-  "Space         cry: see far, but scatter the moths ",
-  "C or K        click: see near, and sneak up       ",
-  "P, Q          pause, quit                         ",
+  ("Arrows, WASD", "fly; steer backward to hover"),
+  ("Space", "cry: see far, but scatter the moths"),
+  ("C or K", "click: see near, and sneak up"),
+  ("P, Q", "pause, quit"),
+]
+
+const instructions_width = 50
+const keys_width = 14
+
+// The rows are all as wide, so that the two columns stay in line when they're centered.
+fn instruction_rows(columns: Size) -> List<Text> {
+  width = min(columns, instructions_width)
+  var rows = List<Text>()
+  for (keys, action) in instructions {
+    for index, part in wrap(action, max(width - keys_width, 0)) {
+      label = if index == 0 { keys } else { "" }
+      rows.push("{label.pad_end(keys_width)}{part}".pad_end(width))
+    }
+  }
+
+  rows
+}
+
+const hints: List<(Text, Light)> = [
+  ("Eat moths {picture.moth_mark} to keep flying, and keep off the rock.", moth_light),
+  ("Your energy carries over to the next cave.", moth_light),
+  ("Owls {picture.owl_mark} hunt by your clicks. A cry dazes them.", hurt_light),
+  ("Find the green exit. The arrow points toward it.", exit_light),
 ]
 
 fn draw_title(edit frame: Frame) {
@@ -121,12 +134,12 @@ fn draw_title(edit frame: Frame) {
     ("B A T   I N   A   B L A C K   C A V E", bat_light),
     ("", text_light),
   ]
-  for line in instructions { lines.push((line, text_light)) }
+  for row in instruction_rows(frame.columns) { lines.push((row, text_light)) }
   lines.push(("", text_light))
-  lines.push(("Eat moths {picture.moth_mark} to keep flying, and keep off the rock.", moth_light))
-  lines.push(("Your energy carries over to the next cave.", moth_light))
-  lines.push(("Owls {picture.owl_mark} hunt by your clicks. A cry dazes them.", hurt_light))
-  lines.push(("Find the green exit. The arrow points toward it.", exit_light))
+  for (hint, light) in hints {
+    for row in wrap(hint, frame.columns) { lines.push((row, light)) }
+  }
+
   lines.push(("", text_light))
   lines.push(("Press Enter to begin", bat_light))
   if frame.rows > lines.size + emblem.size {
@@ -139,6 +152,13 @@ fn draw_title(edit frame: Frame) {
   for index, (text, light) in lines { put_centered(edit frame, top + index, text, light) }
 }
 
+// Breaks text between its words, into rows of at most this many columns.
+fn wrap(text: Str, columns: Size) -> List<Text> {
+  wrapping.at_spaces(text, F64(columns), word => F64(word.char_count()))
+}
+
 fn put_centered(edit frame: Frame, row: Int, text: Str, light: Light) {
-  frame.put(max((frame.columns - text.char_count()) / 2 - 1, 0), row, " {text} ", light.style())
+  // A blank on each side sets the text off from the cave, unless it fills the row.
+  spare = frame.columns - text.char_count()
+  frame.put(max(spare / 2 - 1, 0), row, if spare > 0 { " {text} " } else { text }, light.style())
 }
