@@ -539,3 +539,30 @@ test "at 40 by 24, a long notice goes on in the next row" {
   expect player.sees("Too hungry to fly. Press Enter to start")
     and player.sees("over, or Q to quit.")
 }
+
+fn starving_notice(depth: Int) -> Text {
+  "Cave {depth}. You're starving. Press C to click, as a cry scatters the moths."
+}
+
+test "a starving bat is told to click, until its first move or call, and Space still cries" {
+  var player = Player { app: App.new(11) }
+  player.press("\r")
+  app.leave_with(edit player.app, 30)
+  player.press("\r")
+  expect player.sees("energy  2s") and player.sees(starving_notice(2))
+  key = each("d", "c", " ")
+  player.press(key)
+  expect not player.sees("starving")
+  expect player.game().rings.any(ring => ring.call is :cry) == (key == " ")
+}
+
+test "a bat is starving at 8 seconds, but not at a tick more" {
+  (depth, energy, notice) = each(
+    (1, 240, starving_notice(2)),
+    (1, 241, Text(cave_2_notice)),
+    (2, 600, Text("Cave 3. Press Space to cry out, and an arrow to fly.")),
+  )
+  var player = player_leaving(depth, energy)
+  player.press("\r")
+  expect player.sees(notice)
+}
