@@ -14,17 +14,20 @@ pub fn route_of(seed: u64, depth: Depth) -> List<Point> {
   List.filled_by(depth, i => Level.new(80, 46, i + 1, edit rng))[depth - 1].plan.route
 }
 
-fn App.escape(edit self, seed: u64) { @fly(route_of(seed, @depth)) }
+fn App.escape(edit self, seed: u64) { fly(edit self, route_of(seed, 1)) }
 
-fn App.fly(edit self, route: [Point]) {
+// After each step, the bat hovers for `pause` ticks.
+pub fn fly(edit app: App, route: [Point], pause: Size = 0) {
   for step in 1..route.size {
     way = Direction.all.first_where(way => route[step - 1].step(way) == route[step])
       else panic("it jumps")
 
     // Turning around takes two presses.
-    @steer(way)
-    @steer(way)
-    for _ in 0..4 { @tick() }
+    app.steer(way)
+    app.steer(way)
+    for _ in 0..4 { app.tick() }
+    if pause > 0 { app.steer(way.opposite()) }
+    for _ in 0..pause { app.tick() }
   }
 }
 
@@ -262,7 +265,7 @@ test "after starving or being caught in cave 2, a seed gives the same caves 1 an
   if end is :caught {
     route = route_of(3, 2)
     near = route.find_where(at => at.is_within(6, second.owls[0].at)) else panic("it's no guard")
-    app.fly(route[..=near])
+    fly(edit app, route[..=near])
   }
 
   app.click_to_death()

@@ -75,3 +75,34 @@ test "at 80 by 24, each notice takes one row" {
   app = app_with(game.at_stage(room, stage), each(1, 2, 100))
   expect rows_of(app, 80, 23).count(row => not row.is_empty()) == 1
 }
+
+fn opening_notice(app: App) -> Text { rows_of(app, 200, 23).join("") }
+
+test "any cave that opens with 8 seconds or less says to click, and any other to cry" (
+  depth: Depth,
+  energy: Energy,
+) {
+  shown = opening_notice(app_with(game.game_with_owls([], energy: energy), depth))
+  expect shown.starts_with("Cave {depth}. ")
+  expect shown.contains("Press C") == (energy <= 8 * 30)
+  expect shown.contains("Press Space") == (energy > 8 * 30)
+}
+
+test "a starving bat that does as it's told can still get out, at full speed or half" {
+  seed = u64(each(0..100))
+  var opened = App.new(seed)
+  _ = opened.obey(:proceed, 80, 46)
+  app.leave_with(edit opened, 30)
+  _ = opened.obey(:proceed, 80, 46)
+  route = app.route_of(seed, 2)
+  for pause in [0, 4] {
+    var flown = copy opened
+    _ = flown.obey(
+      :call(if opening_notice(opened).contains("Press C") { :click } else { :cry }),
+      80,
+      46,
+    )
+    app.fly(edit flown, route, pause)
+    expect flown.game?.stage == some(:escaped)
+  }
+}
