@@ -96,3 +96,5 @@
 - A notice keeps to the top or bottom edge, whichever is farther from the bat. One that's too long, or
   a line of the title, is broken between words. The title drops its bat if there's no room, and on a
   screen that's still too short, it loses its top and keeps its prompt.
+- A cave that opens with 8 seconds or less says "Cave 2. You're starving. Press C to click, as a cry
+  scatters the moths.", with its own number, in place of its usual advice, even that about owls.

@@ -28,7 +28,8 @@ glimmer shows where a moth was when your ring passed, which after a cry isn't wh
 You begin cave 1 with 25 seconds, and can hold 40. **Energy carries over:** you begin each later cave
 with exactly what you had at the last exit. The one exception keeps every cave possible. If you'd
 starve on the new cave's planned route, flying silently at half speed, you begin with just enough
-not to, which is usually 6 or 7 seconds.
+not to, which is usually 6 or 7 seconds. That leaves nothing for a cry, so a cave that opens with 8
+seconds or less tells you to click.
 
 ## Owls
 Cave 2 has an owl, and every second cave adds another, up to four. A ring shows one as `Ö`, which is
@@ -125,5 +126,7 @@ enough moths, so a fault in the digging can't give you one that's impossible.
   status line fits 40 columns.
 - That P, Q or Esc stops a flight within a second, however the screen stalls or lags.
 - That from 40 columns up, no notice or line of the title loses a word.
+- That a starving bat is told to click, and that in cave 2 of 100 seeds, one that clicks once and
+  then flies the planned route gets out.
 - The keys, the words on the screen, pausing, and that the count of moths carries over.
 - That the question shows in place of any other notice, over the picture as it was.

@@ -12,13 +12,14 @@ const hint_light = Light { red: 130, green: 130, blue: 130 }
 
 const gauge_width = 12
 const min_gauge_width = 4
-const hungry_energy = 8 * ticks_per_second
+
+fn is_starving(energy: Energy) -> Bool { energy <= 8 * ticks_per_second }
 
 pub fn draw_status(edit frame: Frame, app: App) {
   picture.blacken(edit frame)
   current = app.game else return
   energy = current.bat.energy
-  energy_light = if energy <= hungry_energy { hurt_light } else { moth_light }
+  energy_light = if is_starving(energy) { hurt_light } else { moth_light }
   energy_text = " energy {seconds(energy).pad_start(3)} "
   cave_text = "  cave {app.depth}"
   exit_text = "  exit {arrow(current.bat.at, current.exit)}"
@@ -76,7 +77,8 @@ fn notice(app: App, current: Game) -> (Text, Light)? {
   }
 
   match current.stage {
-    :roosting => ("Cave {app.depth}. {advice(app.depth)}", text_light)
+    :roosting =>
+      ("Cave {app.depth}. {advice(app.depth, is_starving(current.bat.energy))}", text_light)
     :flying => none
     :escaped => ("You found the way on! Press Enter for cave {app.depth + 1}.", exit_light)
     :starved => ("Too hungry to fly. Press Enter to start over, or Q to quit.", hurt_light)
@@ -84,9 +86,10 @@ fn notice(app: App, current: Game) -> (Text, Light)? {
   }
 }
 
-table advice(depth: Int) -> Str {
-  2    => "Owls hunt by your clicks. Press Space to daze them."
-  else => "Press Space to cry out, and an arrow to fly."
+table advice(depth: Int, starving: Bool) -> Str {
+  _ | true  => "You're starving. Press C to click, as a cry scatters the moths."
+  2 | false => "Owls hunt by your clicks. Press Space to daze them."
+  _ | false => "Press Space to cry out, and an arrow to fly."
 }
 
 const emblem = [
