@@ -2,13 +2,13 @@
 //
 // Bat in a Black Cave: a game that's played by echoes, on the whole terminal.
 import cli
+import colors { ColorSupport }
 import io
 import screen_io { ScreenIo }
 import terminal
 import extra/term_ui as ui
 import ./app { App }
 import ./backlog { Backlog, Unsent, ViaBacklog }
-import ./picture { Shading }
 import ./view
 
 // Fly a bat through black caves, by the echoes of its calls.
@@ -21,27 +21,22 @@ Options is cli.Cli { seed as "--seed N" }
 // How long the program has to finish after a signal such as SIGTERM.
 const time_to_stop = 5s
 
-fn run_view(edit app: App, shading: Shading) -> ui.Ending {
+fn run_view(edit app: App, palette: ColorSupport) -> ui.Ending {
   ui.run(
     edit app,
     ui.Options { uses_mouse: false },
     (edit draft, edit provider) => with ui.View = edit provider {
-      view.show(edit draft, shading, backlog.is_screen_stuck())
+      view.show(edit draft, palette, backlog.is_screen_stuck())
     },
   )
 }
 
 // Takes over the terminal, runs the view until it ends, and then puts the terminal back.
 fn run_on_screen(edit app: App) -> ui.Ending {
-  shading: Shading = if terminal.palette(:output) is :ansi256 | :true_color {
-    :smooth
-  } else {
-    :coarse
-  }
-
+  palette = terminal.palette(:output)
   (ending, received) = terminal.full_screen(time_to_stop, screen => {
     with ScreenIo = screen.io(), Backlog = Unsent.new() {
-      backlog.send_during(() => with ScreenIo = ViaBacklog {} { run_view(edit app, shading) })
+      backlog.send_during(() => with ScreenIo = ViaBacklog {} { run_view(edit app, palette) })
     }
   })
 

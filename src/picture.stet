@@ -1,5 +1,6 @@
 // Draws a game. Each character shows two cells of the cave, one above the other, which makes cells
 // square and rings round.
+import colors { ColorSupport }
 import extra/tui { Frame, Style }
 import ./echo { Echo, Thing }
 import ./game { Game }
@@ -7,7 +8,12 @@ import ./geometry { Direction, Point, cells_between }
 import ./sound { has_arrived }
 
 // A terminal with few colors can't tell a faint ring from rock by shade, so there it gets dots.
-pub type Shading = smooth | coarse
+type Shading = smooth | coarse
+
+table shading_for(palette: ColorSupport) -> Shading {
+  :true_color or :ansi256        => :smooth
+  :ansi16 or :no_color or :plain => :coarse
+}
 
 pub data Light { red: u8, green: u8, blue: u8 }
 
@@ -94,15 +100,15 @@ fn Picture.mark(edit self, at: Point, mark: Str, light: Light) {
   }
 }
 
-pub fn draw(edit frame: Frame, game: Game, shading: Shading) {
+pub fn draw(edit frame: Frame, game: Game, palette: ColorSupport) {
   corner = Point {
     x: first_shown(game.cave.width, frame.columns, game.bat.at.x),
     y: first_shown(game.cave.height, 2 * frame.rows, game.bat.at.y),
   }
 
-  picture = Picture.of(game, corner, shading)
+  picture = Picture.of(game, corner, shading_for(palette))
   blacken(edit frame)
-  for (column, row), tile in picture.tiles { tile.put(edit frame, column, row, shading) }
+  for (column, row), tile in picture.tiles { tile.put(edit frame, column, row, palette) }
 }
 
 fn Picture.of(game: Game, corner: Point, shading: Shading) -> Picture {
@@ -192,7 +198,8 @@ fn first_shown(cave_size: Size, screen_size: Size, bat: Int) -> Int {
   if hidden <= 0 { hidden / 2 } else { (bat - screen_size / 2).clamp(0, hidden) }
 }
 
-fn Tile.put(self, edit frame: Frame, column: Int, row: Int, shading: Shading) {
+fn Tile.put(self, edit frame: Frame, column: Int, row: Int, palette: ColorSupport) {
+  shading = shading_for(palette)
   if @mark is some((mark, light)) {
     frame.put(column, row, mark, Style {
       ..light.style(if shading is :smooth { light.dimmed(22) } else { black }),

@@ -17,7 +17,7 @@ fn run(edit game: Game, ticks: Int) {
 
 fn drawn(game: Game, size: (Int, Int) = (80, 23), shading: Shading = :smooth) -> Frame {
   var frame = Frame.new(size)
-  draw(edit frame, game, shading)
+  draw(edit frame, game, if shading is :smooth { :true_color } else { :ansi16 })
   frame
 }
 
@@ -365,7 +365,7 @@ test "a character that has one color for two cells takes the brighter, in either
     if mark is some(text) { picture.mark(at, text, light) } else { picture.paint(at, light) }
   }
 
-  picture.tiles[(0, 0)].put(edit frame, 0, 0, :coarse)
+  picture.tiles[(0, 0)].put(edit frame, 0, 0, :ansi16)
   shown = glyphs(frame)[0][0].color
   expect shown == first or shown == second
   expect shown.total() == max(first.total(), second.total())

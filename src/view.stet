@@ -1,9 +1,10 @@
 // What the screen shows, and what each key does.
+import colors { ColorSupport }
 import extra/term_ui as ui
 import extra/tui { Key }
 import ./app { App, Command }
 import ./game
-import ./picture { Shading }
+import ./picture
 import ./signs
 
 table command_for(key: Key) -> Command? {
@@ -21,7 +22,7 @@ table command_for(key: Key) -> Command? {
 }
 
 // This runs again after every key or timer, so the state only changes inside a handler.
-pub fn show(edit app: App, shading: Shading, is_screen_stuck: Bool = false) {
+pub fn show(edit app: App, palette: ColorSupport, is_screen_stuck: Bool = false) {
   ui.with_size((columns, rows) => {
     ui.intercept_keys(event => {
       // Of the keys that term_ui acts on, such as Ctrl-Z, only Ctrl-C gets past the question.
@@ -33,7 +34,7 @@ pub fn show(edit app: App, shading: Shading, is_screen_stuck: Bool = false) {
     })
 
     ui.canvas((edit frame) => {
-      if app.game is some(current) { picture.draw(edit frame, current, shading) }
+      if app.game is some(current) { picture.draw(edit frame, current, palette) }
       signs.draw_notice(edit frame, app)
     })
   })

@@ -9,7 +9,7 @@ import ./sound { Call }
 type Player { app: App = App.new(3), session: ui.Session = ui.Session.new((80, 24)) }
 
 fn Player.frame(edit self) -> Frame {
-  @session.render((edit provider) => with ui.View = edit provider { show(edit @app, :smooth) })
+  @session.render((edit provider) => with ui.View = edit provider { show(edit @app, :true_color) })
 }
 
 fn Player.press(edit self, keys: Str) {
@@ -161,7 +161,7 @@ test "in mid-flight, the screen above the status line has the cave's picture and
   for _ in 0..10 {
     player.wait(4)
     var cave_only = Frame.new((size.0, size.1 - 1))
-    picture.draw(edit cave_only, player.game(), :smooth)
+    picture.draw(edit cave_only, player.game(), :true_color)
     expect player.frame().runs()[..size.1 - 1] == cave_only.runs()
   }
 }
@@ -231,7 +231,7 @@ test "the question takes the place of any notice, and the rest of the screen sta
   var player = player_at(each(Scene.all))
   status = player.frame().runs()[23]
   var cave_only = Frame.new((80, 23))
-  picture.draw(edit cave_only, player.game(), :smooth)
+  picture.draw(edit cave_only, player.game(), :true_color)
   player.press("q")
   frame = player.frame()
   row = frame.text().lines().find_where(line => line.contains(question))
@@ -290,7 +290,7 @@ test "Ctrl-Z can suspend the program, but not while the question shows" {
   if is_asking { player.press("q") }
   player.session.send_keys("\x1a")
   _ = player.session.render((edit provider) => with ui.View = edit provider {
-    show(edit player.app, :smooth)
+    show(edit player.app, :true_color)
     if ui.is_pressed(:char('z'), mods: :ctrl) { was_passed_on = true }
   })
 
