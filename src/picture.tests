@@ -446,3 +446,48 @@ test "the cave that's shown at the end has its owls, even one that's on top of t
       and color == idle_owl_light
   }
 }
+
+// How a terminal with this palette shows the owl whose echo is in this cell, on each tick until the
+// echo has gone. The cave has to be 80 by 31.
+fn owl_styles(edit game: Game, at: Point, palette: ColorSupport) -> List<Style> {
+  var styles = List<Style>()
+  while game.glimmers.echoes.get(at) is some(heard) {
+    if heard.age == 0 { styles.clear() }
+    var frame = Frame.new((80, 16)), display = tui.Display.new(tui.Modes { palette })
+    var pane = tui.Pane.new(80, 16, 0)
+    draw(edit frame, game, palette)
+    _ = pane.push(display.draw(frame).bytes)
+    owl = pane.row(at.y / 2).first_where(run => run.text == owl_mark) else panic("it isn't shown")
+    styles.push(owl.style)
+    run(edit game, 1)
+  }
+
+  styles
+}
+
+// The light that xterm gives one of its 256 colors, other than the first 16.
+fn light_in_256(color: tui.Color) -> Light {
+  :numbered(number) = color else panic("it isn't one of them")
+  if number >= 232 {
+    gray = 8 + 10 * (number - 232)
+    return Light { red: gray, green: gray, blue: gray }
+  }
+
+  levels: [u8; 6] = [0, 95, 135, 175, 215, 255]
+  cube = number - 16
+  Light { red: levels[cube / 36], green: levels[cube / 6 % 6], blue: levels[cube % 6] }
+}
+
+test "in 256 colors, a hunting owl's echo is red for all its 3 seconds, and an idle one's is gray" {
+  call = each(Call.all)
+  var game = games.game_with_owls([(10, 0)])
+  perch = game.owls[0].at
+  game.call(call)
+  run(edit game, 10)
+  lights = owl_styles(edit game, perch, :ansi256).map(style => light_in_256(style.color))
+  expect lights.size == 90
+  for light in lights {
+    expect light.green == light.blue
+    expect if call is :click { light.red > light.green } else { light.red == light.green }
+  }
+}
