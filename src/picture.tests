@@ -491,3 +491,28 @@ test "in 256 colors, a hunting owl's echo is red for all its 3 seconds, and an i
     expect if call is :click { light.red > light.green } else { light.red == light.green }
   }
 }
+
+fn is_red(color: tui.Color) -> Bool {
+  match color {
+    :red | :numbered(9) => true
+    :numbered(16..=255) => light_in_256(color) is Light { red, green, blue } and red > green == blue
+    :rgb(red, green, blue) => red > 3 * Int(max(green, blue))
+    else => false
+  }
+}
+
+test "on no terminal does a hunting owl's echo, at any age, look like a harmless one's" {
+  palette = each(ColorSupport.all)
+  at = Point { x: 10, y: each(10, 11) }
+  [hunting, harmless] = [Thing.hunting_owl, Thing.idle_owl].map(thing => {
+    var game = games.at_stage(games.game_with_echoes([(at, thing)]), :flying)
+
+    // The faint glow behind a mark isn't enough to tell it by.
+    owl_styles(edit game, at, palette).map(style => Style { ..style, background: :usual })
+  }) else panic("there are two")
+
+  expect hunting.size == 90 and harmless.size == 90
+  expect not hunting.any(style => harmless.has(style))
+  expect not harmless.any(style => is_red(style.color))
+  expect palette is :no_color | :plain or hunting.all(style => is_red(style.color))
+}
