@@ -39,6 +39,7 @@
     is stuck. README.md gives the one kind of stall that the game can't notice.
 14. **From 40 columns up, no notice loses a word,** if the screen has the rows for it above the status
     line. Three rows in all are enough.
+15. **A hunting owl's echo never looks like a harmless one's,** on any terminal.
 
 ## Other rules
 - While a run is under way, Q or Esc shows "Quit? Press Y to quit, or P to go on." in place of any
@@ -83,6 +84,7 @@
 - On one tick, a cry beats a click or a strike, and reaching the exit beats a strike. A moth that's
   eaten on the tick of a strike feeds the bat first.
 - An owl's echo lasts as long as a moth's, but is red or gray from the start, with no white flash.
+  In 256 colors or 16, a hunting owl's fades only as far as the darkest red, and then goes.
 - The echo of a moth or an owl goes early if a later ring finds the place empty, and a moth's goes if
   the moth is eaten there.
 - Each character shows two cells, one above the other. The glimmer of a moth or an owl takes up both,

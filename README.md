@@ -33,7 +33,8 @@ seconds or less tells you to click.
 
 ## Owls
 Cave 2 has an owl, and every second cave adds another, up to four. A ring shows one as `Ö`, which is
-red if it's hunting, and otherwise gray. While any is hunting, the status line says "Owl!".
+red if it's hunting, and otherwise gray. With no color, a hunting one is in reverse video. While any
+is hunting, the status line says "Owl!".
 - **A click** that reaches a sleeping owl sets it hunting. It waits 0.8 seconds, flies straight to
   where you clicked at twice your speed, and falls asleep there. So click, and then move.
 - **A strike** costs 8 seconds of energy, and ends the run if that leaves none. It comes when a
@@ -122,8 +123,8 @@ enough moths, so a fault in the digging can't give you one that's impossible.
 - That a seed gives the caves that it did before there were owls, and the same owls however you play,
   whatever energy you leave each cave with. That it gives them again whenever you start over, and that
   with no seed you get new ones.
-- That an owl's red and gray differ in 16 colors, that "Owl!" shows while one hunts, and that the
-  status line fits 40 columns.
+- That a hunting owl's echo never looks like a harmless one's, in full color, 256, 16 or none, that
+  "Owl!" shows while one hunts, and that the status line fits 40 columns.
 - That P, Q or Esc stops a flight within a second, however the screen stalls or lags.
 - That from 40 columns up, no notice or line of the title loses a word.
 - That a starving bat is told to click, and that in cave 2 of 100 seeds, one that clicks once and

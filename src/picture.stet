@@ -29,6 +29,9 @@ const rock_light = Light { red: 95, green: 160, blue: 215 }
 const cry_light = Light { red: 50, green: 80, blue: 200 }
 const click_light = Light { red: 10, green: 125, blue: 135 }
 
+// Of the 256 colors, the darkest red has this much.
+const darkest_red = 95
+
 pub const moth_mark = "ж"
 pub const owl_mark = "Ö"
 const exit_mark = "▒"
@@ -201,16 +204,31 @@ fn first_shown(cave_size: Size, screen_size: Size, bat: Int) -> Int {
 fn Tile.put(self, edit frame: Frame, column: Int, row: Int, palette: ColorSupport) {
   shading = shading_for(palette)
   if @mark is some((mark, light)) {
-    frame.put(column, row, mark, Style {
+    style = Style {
       ..light.style(if shading is :smooth { light.dimmed(22) } else { black }),
       bold: true,
-    })
+    }
+
+    is_hunter = mark == owl_mark and light.red > light.green
+    frame.put(column, row, mark, if is_hunter { as_warning(style, light, palette) } else { style })
   } else if @upper == black {
     frame.put(column, row, "▄", @lower.style())
   } else if @lower == black or shading is :smooth {
     frame.put(column, row, "▀", @upper.style(@lower))
   } else {
     frame.put(column, row, "█", brighter(@upper, @lower).style())
+  }
+}
+
+// A terminal shows the nearest color that it has, and for a fading red that can be brown, or the
+// gray of a harmless owl. So this keeps to reds that it has, or else uses reverse video.
+fn as_warning(style: Style, light: Light, palette: ColorSupport) -> Style {
+  red = max(light.red, darkest_red)
+  match palette {
+    :true_color => style
+    :ansi256 => Style { ..style, color: :rgb(red, light.green, light.green) }
+    :ansi16 => Style { ..style, color: :rgb(red, light.green, light.blue) }
+    :no_color | :plain => Style { ..style, reverse: true }
   }
 }
 

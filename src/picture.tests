@@ -191,6 +191,13 @@ fn is_right_glyph(game: Game, cells: [Point], glyph: Glyph, shading: Shading) ->
     ((thing, _)) => cells.any(at => has_echo(game, at, thing))
   )
   if not has_bat and mark is some((thing, char)) {
+    // With few colors, a hunting owl's red fades only so far.
+    if thing is :hunting_owl and shading is :coarse {
+      light = cells.filter_map(at => echo_light(game, at, thing)).max_by(each => each.total())
+        else panic("it has an echo")
+      return glyph.char == char and glyph.color == Light { ..light, red: max(light.red, 95) }
+    }
+
     return glyph.char == char and is_brightest_echo(game, cells, thing, glyph.color)
   }
 
@@ -401,21 +408,6 @@ test "with few colors, a ring is drawn as dots on every side of the bat" {
   expect screen[at.y / 2][at.x].char == '·'
 }
 
-// The number by which a terminal with 16 colors is told to write in this light.
-fn color_in_16(light: Light) -> Text {
-  codes = tui.format_runs([tui.Run { text: "Ö", style: light.style() }], :ansi16)
-  codes.split(';').get(1) else panic("it has no color")
-}
-
-test "in 16 colors, an owl's echo is red or gray from its first tick, until it fades to black" {
-  for age in 0..90 {
-    red = color_in_16(glimmer(hurt_light, Echo { thing: :hunting_owl, age }))
-    gray = color_in_16(glimmer(idle_owl_light, Echo { thing: :idle_owl, age }))
-    expect red is "31" | "91" or (age > 75 and red == "30")
-    expect gray is "37" | "90" or (age > 75 and gray == "30")
-  }
-}
-
 // The character that shows a cell, on a screen that just fits a cave of 80 by 31.
 fn glyph_at(game: Game, at: Point, shading: Shading) -> Glyph {
   glyphs(drawn(game, (80, 16), shading))[at.y / 2][at.x]
@@ -501,16 +493,22 @@ fn is_red(color: tui.Color) -> Bool {
   }
 }
 
+// The faint glow behind a mark is left out, since it isn't enough to tell the mark by.
+fn looks_of(owl: Thing, at: Point, palette: ColorSupport) -> List<Style> {
+  var game = games.at_stage(games.game_with_echoes([(at, owl)]), :flying)
+  owl_styles(edit game, at, palette).map(style => Style { ..style, background: :usual })
+}
+
+test "in 16 colors, a harmless owl's echo is gray from its first tick, until it fades to black" {
+  for age, style in looks_of(:idle_owl, Point { x: 10, y: 10 }, :ansi16) {
+    expect style.color is :white | :numbered(8) or (age > 75 and style.color is :black)
+  }
+}
+
 test "on no terminal does a hunting owl's echo, at any age, look like a harmless one's" {
   palette = each(ColorSupport.all)
   at = Point { x: 10, y: each(10, 11) }
-  [hunting, harmless] = [Thing.hunting_owl, Thing.idle_owl].map(thing => {
-    var game = games.at_stage(games.game_with_echoes([(at, thing)]), :flying)
-
-    // The faint glow behind a mark isn't enough to tell it by.
-    owl_styles(edit game, at, palette).map(style => Style { ..style, background: :usual })
-  }) else panic("there are two")
-
+  (hunting, harmless) = (looks_of(:hunting_owl, at, palette), looks_of(:idle_owl, at, palette))
   expect hunting.size == 90 and harmless.size == 90
   expect not hunting.any(style => harmless.has(style))
   expect not harmless.any(style => is_red(style.color))
