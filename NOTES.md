@@ -1,11 +1,8 @@
 # Notes
 
 ## Open questions
-- Should a bat that escapes nearly starved begin a cave that it can't finish? "No free refill" says
-  yes, and rule 4 says no: a bat can escape with no energy at all, and rule 12 forbids moving a moth
-  to meet it. I kept rule 4, so that bat alone is brought up to what the cave needs. At 80 by 24
-  that's usually 6 or 7 seconds, and was from 1.4 to 8.7 in 900 caves. It allows for flying at half
-  speed, as rule 4 always has. Allowing only for a flawless flight would about halve it.
+- How should a hunting owl look with no color, as under NO_COLOR? The ticket only asks for red, but
+  rule 15 says "never", and there both owls were the same `Ö`. I put the hunting one in reverse video.
 
 ## Rules that must always hold
 1. **Sound stops at rock.** A ring may light rock that's right beside air which it reaches, even
@@ -52,10 +49,13 @@
 - A cave that can't be finished is never played, and another is dug in its place. If ten in a row
   fail, the bat gets a bare hall of the smallest size.
 - There's no last cave. The caves go on until the run ends, and tighten by less each time, toward
-  tunnels that the bat's wings just fit through. They get tighter on average, so one may be roomier
-  than the one before.
+  tunnels that the bat's wings just fit through, where they may stop. They get tighter on average, so
+  one may be roomier than the one before.
+- A cave that's short enough to need no moth may have none.
 - The bat doesn't get hungry in a new cave until its first move or call. Hovering then tires it as
   much as flying does.
+- A bat that would starve on the route, in silence at half speed, gets the least that's enough, with
+  no allowance for cries.
 - The energy that carries over isn't rounded to seconds, and counts a moth that's eaten on the tick
   of the escape. Starting over begins with 25 seconds again.
 - Reaching the exit on the tick when the energy runs out is an escape.

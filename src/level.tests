@@ -19,9 +19,18 @@ test "a level of any size has a far exit, and moths that can all be reached" (
 ) {
   plan = plan_of(width, height, depth, seed)
   expect (plan.cave.width, plan.cave.height) == (max(width, 48), max(height, 40))
-  expect plan.route.size > 25 and not plan.moths.is_empty()
+  expect plan.route.size > 25
+
+  // A run's first 25 seconds are enough for 93 steps at half speed.
+  expect not plan.moths.is_empty() or plan.route.size - 1 <= 93
   reachable = routes.explore(plan.cave, plan.start, _ => false)
   expect plan.moths.all(at => reachable.has(at) and not at.is_within(2, plan.exit))
+}
+
+test "a cave that's short enough to need no moth may have none" {
+  var rng = random.stream(1348, 0)
+  plan = List.filled_by(12, i => Level.new(48, 40, i + 1, edit rng))[11].plan
+  expect plan.moths.is_empty() and plan != bare_hall() and can_be_finished(plan)
 }
 
 test "every chamber is joined to the rest" (depth: Depth, seed: Int) {
