@@ -125,7 +125,8 @@ enough moths, so a fault in the digging can't give you one that's impossible.
   with no seed you get new ones.
 - That a hunting owl's echo never looks like a harmless one's, in full color, 256, 16 or none, that
   "Owl!" shows while one hunts, and that the status line fits 40 columns.
-- That P, Q or Esc stops a flight within a second, however the screen stalls or lags.
+- That P, Q or Esc stops a flight within a second of reaching the game, however the screen stalls
+  or lags.
 - That from 40 columns up, no notice or line of the title loses a word.
 - That a starving bat is told to click, and that in cave 2 of 100 seeds, one that clicks once and
   then flies the planned route gets out.
