@@ -1,9 +1,5 @@
 # Notes
 
-## Open questions
-- How should a hunting owl look with no color, as under NO_COLOR? The ticket only asks for red, but
-  rule 15 says "never", and there both owls were the same `Ö`. I put the hunting one in reverse video.
-
 ## Rules that must always hold
 1. **Sound stops at rock.** A ring may light rock that's right beside air which it reaches, even
    where that rock is in shadow itself. It never shows air, a moth, an owl or the exit that rock
@@ -92,7 +88,8 @@
   hunting owl's covers any other. The bat's body can cover an echo, but its wings and crumbs never
   do. Otherwise, two cells that have to share a color get the brighter one.
 - From 40 columns up, the status line keeps the energy in seconds, the cave, the exit arrow and any
-  "Owl!". To make room, the gauge shrinks, and then the count of moths goes.
+  "Owl!". To make room, the gauge shrinks, and then the count of moths goes. The key hints at its end
+  may be cut off.
 - After a flight, the whole cave is shown, with its owls on top of anything else. After starving or
   an owl's last strike, the game starts over from cave 1, and nothing is saved.
 - A notice keeps to the top or bottom edge, whichever is farther from the bat. One that's too long, or

@@ -29,7 +29,8 @@ You begin cave 1 with 25 seconds, and can hold 40. **Energy carries over:** you 
 with exactly what you had at the last exit. The one exception keeps every cave possible. If you'd
 starve on the new cave's planned route, flying silently at half speed, you begin with just enough
 not to, which is usually 6 or 7 seconds. That leaves nothing for a cry, so a cave that opens with 8
-seconds or less tells you to click.
+seconds or less tells you to click. A top-up can also be a little over 8 seconds. That bat gets the
+usual advice, to cry, though it has nothing to spare either.
 
 ## Owls
 Cave 2 has an owl, and every second cave adds another, up to four. A ring shows one as `Ö`, which is
