@@ -1,3 +1,4 @@
+import ./game { from_bat, game_in_room }
 import ./geometry { Point }
 
 fn started(seed: u64) -> App {
@@ -161,7 +162,7 @@ pub fn app_with(current: Game, depth: Depth = 2, moths_eaten: Size = 0) -> App {
 }
 
 test "after an owl gets the bat, it starts over" {
-  var app = app_with(game.game_with_owls([(10, 0)], energy: 180))
+  var app = app_with(game_in_room(energy: 180, owls: [from_bat(10, 0)]))
   app.call(:click)
   for _ in 0..48 { app.tick() }
   expect app.current().stage is :caught and not app.is_run_under_way()
@@ -213,10 +214,10 @@ test "each cave begins with exactly the energy that the last one was left with" 
 }
 
 test "a moth that's eaten on the tick of the escape carries over" {
+  // The bat is a step from the exit. That takes 4 ticks, which leaves 6 seconds.
+  exit = game_in_room().exit
   var app = started(3)
-
-  // The last step takes 4 ticks, which leaves 6 seconds.
-  app.game = game.with_moth_at_exit(app.current(), 6 * 30 + 4)
+  app.game = game_in_room(bat: exit.offset(-2, -2), energy: 6 * 30 + 4, moths: [exit])
   app.steer(:right)
   for _ in 0..3 { app.tick() }
   expect app.is_running() and app.moths_eaten() == 0

@@ -1,6 +1,11 @@
 import ./sketch { room }
 import ./sound
 
+// A fixture for `game_in_room`. Only this file can set the echoes.
+pub fn glimmers_of(things: [(Point, Thing)]) -> Glimmers {
+  Glimmers { echoes: Map.of(things, ((at, thing)) => (at, Echo { thing })) }
+}
+
 const caller = Point { x: 5, y: 10 }
 const exit = Point { x: 12, y: 15 }
 const perch = Point { x: 13, y: 10 }
@@ -13,10 +18,6 @@ fn Glimmers.click(edit self, cave: Cave, moths: [Moth], owls: [Owl] = []) {
     sound.spread(edit rings)
     for ring in rings { @record(ring, cave, moths, owls, exit) }
   }
-}
-
-pub fn glimmers_of(things: [(Point, Thing)]) -> Glimmers {
-  Glimmers { echoes: Map.of(things, ((at, thing)) => (at, Echo { thing })) }
 }
 
 fn Glimmers.thing_at(self, at: Point) -> Thing? { @echoes.get(at)?.thing }

@@ -1,58 +1,86 @@
 import ./digging { Depth }
 import ./sketch { cave_of, place_of, room }
 
-const home = Point { x: 10, y: 10 }
+// Fixtures. Other modules' tests use these too, but only this file can set a Game's fields.
 
-// A game in a bare room, whose exit is at the far end.
-fn game_with(moths: [Point], rocks: [Point] = [], energy: Energy = 600) -> Game {
+const home = Point { x: 20, y: 15 }
+
+// The cell that's this far from where `game_in_room` usually puts the bat.
+pub fn from_bat(dx: Int, dy: Int) -> Point { home.offset(dx, dy) }
+
+fn hall(rocks: [Point] = []) -> Cave { room(80, 31, rocks) }
+
+// A game in a room that has only what's asked for. The owls are asleep. The exit is 55 cells to the
+// right of the bat's usual place, so a small cave has none.
+pub fn game_in_room(
+  cave: Cave = hall(),
+  bat: Point = home,
+  energy: Energy = 600,
+  moths: [Point] = [],
+  owls: [Point] = [],
+  echoes: [(Point, echo.Thing)] = [],
+  stage: Stage = :roosting,
+) -> Game {
   Game {
-    cave: room(60, 21, rocks),
-    exit: Point { x: 55, y: 10 },
-    bat: Bat.new(home, energy),
+    cave,
+    exit: from_bat(55, 0),
+    bat: Bat.new(bat, energy),
     moths: moths.map(at => Moth.new(at)),
+    owls: owls.map(at => Owl.new(at)),
+    glimmers: echo.glimmers_of(echoes),
+    stage,
   }
 }
 
-fn Game.run(edit self, ticks: Int) {
-  var rng = random.new(1)
-  for _ in 0..ticks { @tick(edit rng) }
+pub fn at_stage(game: Game, stage: Stage) -> Game { Game { ..game, stage } }
+
+// The same game, with a bat that has just reached the exit with this much energy.
+pub fn escaped_with(game: Game, energy: Energy) -> Game {
+  Game { ..game, bat: Bat.new(game.exit, energy), stage: :escaped }
 }
 
+pub fn run(edit game: Game, ticks: Int) {
+  var rng = random.new(1)
+  for _ in 0..ticks { game.tick(edit rng) }
+}
+
+// The bat, its calls and the moths.
+
 test "a roosting bat doesn't get hungry" {
-  var game = game_with([])
-  game.run(2000)
+  var game = game_in_room()
+  run(edit game, 2000)
   expect game.stage is :roosting and game.bat.energy == 600
 }
 
 test "a bat that doesn't eat starves, and then does nothing more" {
-  var game = game_with([])
+  var game = game_in_room()
   game.call(:click)
-  game.run(599)
+  run(edit game, 599)
   expect game.stage is :flying
-  game.run(1)
+  run(edit game, 1)
   game.steer(:right)
   game.call(:click)
-  game.run(20)
+  run(edit game, 20)
   expect game.stage is :starved and game.bat.at == home and game.rings.is_empty()
 }
 
 test "a click shows a moth, and the bat can then sneak up and eat it" {
-  perch = home.offset(9, 0)
-  var game = game_with([perch])
+  perch = from_bat(9, 0)
+  var game = game_in_room(moths: [perch])
   game.call(:click)
-  game.run(12)
+  run(edit game, 12)
   expect game.glimmers.echoes.get(perch)?.thing == some(:moth)
   game.steer(:right)
-  game.run(28)
+  run(edit game, 28)
   expect game.moths.is_empty() and game.moths_eaten == 1 and game.bat.energy == 600 - 40 + 270
   expect not game.glimmers.echoes.has(perch)
 }
 
 test "a cry scatters the moths in the open, whose echoes stay behind, but not a sheltered one" {
-  (exposed, sheltered) = (home.offset(8, 5), home.offset(12, 0))
-  var game = game_with([exposed, sheltered], [home.offset(6, 0)])
+  (exposed, sheltered) = (from_bat(8, 5), from_bat(12, 0))
+  var game = game_in_room(hall([from_bat(6, 0)]), moths: [exposed, sheltered])
   game.call(:cry)
-  game.run(60)
+  run(edit game, 60)
   expect game.moths[0].at != exposed and game.moths[1] == Moth.new(sheltered)
   expect game.glimmers.echoes.filter_map((at, heard) => if heard.thing is :moth {
     some(at)
@@ -62,9 +90,9 @@ test "a cry scatters the moths in the open, whose echoes stay behind, but not a 
 }
 
 test "reaching the exit with the last of its energy is an escape" {
-  var game = game_with([], energy: 43 * 4)
+  var game = game_in_room(energy: 53 * 4)
   game.steer(:right)
-  game.run(43 * 4)
+  run(edit game, 53 * 4)
   expect game.stage is :escaped and game.bat.energy == 0
 }
 
@@ -77,9 +105,9 @@ test "a starving bat that flies a level's route at half speed gets out" (depth: 
     way = Direction.all.first_where(way => game.bat.at.step(way) == next)
       else panic("it's off the route")
     game.steer(way)
-    game.run(4)
+    run(edit game, 4)
     game.steer(way.opposite())
-    game.run(4)
+    run(edit game, 4)
     expect game.bat.at == next and game.bat.ticks_dazed == 0
   }
 
@@ -159,32 +187,21 @@ test "however the bat flies, echoes are true and moths wait to be frightened" (s
   }
 }
 
-// A game in which a bat has just called, with one moth and no way to reach the exit.
-fn calling_at_moth(call: Call, cave: Cave, bat: Point, moth: Point) -> Game {
-  var game = Game {
-    cave,
-    exit: Point { x: -9, y: -9 },
-    bat: Bat.new(bat, 600),
-    moths: [Moth.new(moth)],
-  }
-
-  game.call(call)
-  game
-}
-
 const corner = Point { x: 2, y: 2 }
 
 test "a click from 3 cells along the wall drives a moth out of a corner" (seed: u16) {
   bat = each(corner.offset(3, 0), corner.offset(0, 3), corner.offset(3, -1))
-  var game = calling_at_moth(:click, room(40, 40), bat, corner), rng = random.new(seed)
+  var game = game_in_room(room(40, 40), bat, moths: [corner]), rng = random.new(seed)
+  game.call(:click)
   for _ in 0..3 + 90 { game.tick(edit rng) }
   expect game.moths.all(moth => moth.mood is :resting and moth.at.squared_distance(corner) >= 16)
 }
 
 test "a click from 5 cells shows a moth in a corner, and it doesn't stir" {
-  var game = calling_at_moth(:click, room(40, 40), corner.offset(5, 0), corner)
+  var game = game_in_room(room(40, 40), corner.offset(5, 0), moths: [corner])
+  game.call(:click)
   for _ in 0..60 {
-    game.run(1)
+    run(edit game, 1)
     expect game.moths == [Moth.new(corner)]
   }
 
@@ -192,8 +209,9 @@ test "a click from 5 cells shows a moth in a corner, and it doesn't stir" {
 }
 
 test "a moth at the blind end of a tunnel comes toward the cry" (seed: u16) {
-  var game = calling_at_moth(:cry, room(32, 5), corner.offset(20, 0), corner)
+  var game = game_in_room(room(32, 5), corner.offset(20, 0), moths: [corner])
   var rng = random.new(seed)
+  game.call(:cry)
   for _ in 0..20 + 90 {
     before = game.moths[0].at
     game.tick(edit rng)
@@ -212,11 +230,12 @@ test "a moth that's shut in a pocket with the bat settles in its one roomy cell"
     #######
     """
   perch = place_of(pocket, 'm')
-  var game = calling_at_moth(each(Call.all), cave_of(pocket), place_of(pocket, 'b'), perch)
-  game.run(3)
+  var game = game_in_room(cave_of(pocket), place_of(pocket, 'b'), moths: [perch])
+  game.call(each(Call.all))
+  run(edit game, 3)
   expect game.moths[0].mood is not :resting
   for _ in 0..90 {
-    game.run(1)
+    run(edit game, 1)
     expect game.moths[0].at == perch
   }
 
@@ -224,12 +243,13 @@ test "a moth that's shut in a pocket with the bat settles in its one roomy cell"
 }
 
 test "the glimmer of a moth in flight stays where a click found it" {
-  var game = calling_at_moth(:cry, room(32, 5), corner.offset(11, 0), corner)
-  game.run(each(0..15))
+  var game = game_in_room(room(32, 5), corner.offset(11, 0), moths: [corner])
+  game.call(:cry)
+  run(edit game, each(0..15))
   game.call(:click)
   var found = List<Point>()
   for _ in 0..30 {
-    game.run(1)
+    run(edit game, 1)
     for at, heard in game.glimmers.echoes {
       // The click comes second, so it may wipe the cry's glimmer in the corner.
       if heard.thing is :moth and at != corner { found.push_unique(at) }
@@ -240,10 +260,11 @@ test "the glimmer of a moth in flight stays where a click found it" {
 }
 
 test "a click that overtakes a fleeing moth shows one moth, and not two" {
-  var game = calling_at_moth(:cry, room(40, 5), corner, corner.offset(6, 0))
-  game.run(each(1..=6))
+  var game = game_in_room(room(40, 5), corner, moths: [corner.offset(6, 0)])
+  game.call(:cry)
+  run(edit game, each(1..=6))
   game.call(:click)
-  game.run(20)
+  run(edit game, 20)
   expect game.glimmers.echoes.count((_, heard) => heard.thing is :moth) == 1
 }
 
@@ -251,7 +272,8 @@ test "however fast the bat clicks after a cry, a moth's glimmers stay and it set
   var rng = random.new(seed)
   cave = room(rng.between(9, 16), rng.between(5, 16))
   perch = Point { x: rng.between(6, cave.width - 3), y: rng.between(2, cave.height - 3) }
-  var game = calling_at_moth(:cry, cave, Point { x: 1, y: rng.between(1, cave.height - 2) }, perch)
+  var game = game_in_room(cave, Point { x: 1, y: rng.between(1, cave.height - 2) }, moths: [perch])
+  game.call(:cry)
   var ticks_since_fright = 0
   for _ in 0..130 {
     game.call(:click)
@@ -271,33 +293,19 @@ test "however fast the bat clicks after a cry, a moth's glimmers stay and it set
 
 test "a ring stays around the place of its call as the bat flies on, and ends at its reach" {
   (call, reach) = each((Call.click, 12), (Call.cry, 36))
-  var game = game_with([])
+  var game = game_in_room()
   game.steer(:right)
-  game.run(8)
+  run(edit game, 8)
   game.call(call)
   for radius in 0..=reach {
-    expect game.rings.map(ring => (ring.origin, Int(ring.radius))) == [(home.offset(2, 0), radius)]
-    game.run(1)
+    expect game.rings.map(ring => (ring.origin, Int(ring.radius))) == [(from_bat(2, 0), radius)]
+    run(edit game, 1)
   }
 
   expect game.rings.is_empty() and game.bat.at.x > home.x + 2
 }
 
-// A game in a bare room, with sleeping owls at these offsets from the bat, and no moth.
-pub fn game_with_owls(offsets: [(Int, Int)], rocks: [Point] = [], energy: Energy = 600) -> Game {
-  start = Point { x: 20, y: 15 }
-  Game {
-    cave: room(80, 31, rocks.map(rock => start.offset(rock.x, rock.y))),
-    exit: Point { x: 75, y: 15 },
-    bat: Bat.new(start, energy),
-    moths: [],
-    owls: offsets.map(((dx, dy)) => Owl.new(start.offset(dx, dy))),
-  }
-}
-
-pub fn game_with_echoes(things: [(Point, echo.Thing)]) -> Game {
-  Game { ..game_with_owls([]), glimmers: echo.glimmers_of(things) }
-}
+// Owls.
 
 fn Game.owl_echoes(self) -> List<(Point, echo.Thing)> {
   @glimmers.echoes.filter_map((at, heard) => if heard.thing.is_owl() {
@@ -308,23 +316,23 @@ fn Game.owl_echoes(self) -> List<(Point, echo.Thing)> {
 }
 
 test "a click brings an owl, which strikes once from 3 cells away, 1.6 seconds later" {
-  var game = game_with_owls([(10, 0)])
+  var game = game_in_room(owls: [from_bat(10, 0)])
   game.call(:click)
-  game.run(47)
+  run(edit game, 47)
   expect game.bat.energy == 600 - 47 and game.bat.ticks_dazed == 0
-  game.run(1)
+  run(edit game, 1)
   expect game.bat.energy == 600 - 48 - 240 and game.bat.ticks_dazed > 0
-  game.run(180)
+  run(edit game, 180)
   expect game.bat.energy == 600 - 228 - 240 and game.owls == [Owl.new(game.bat.at.offset(3, 0))]
 }
 
 test "a bat that clicks and flies off in silence leaves the owl asleep where it clicked" {
-  var game = game_with_owls([(-10, 0)])
+  var game = game_in_room(owls: [from_bat(-10, 0)])
   (clicked_at, perch) = (game.bat.at, game.owls[0].at)
   game.call(:click)
   game.steer(:right)
   for tick in 1..=120 {
-    game.run(1)
+    run(edit game, 1)
 
     // The ring takes two ticks to pass, and the glimmer lasts for 90 from the second.
     expect game.owl_echoes() == if 10 <= tick <= 100 { [(perch, :hunting_owl)] } else { [] }
@@ -334,16 +342,19 @@ test "a bat that clicks and flies off in silence leaves the owl asleep where it 
 }
 
 test "an owl that a click doesn't reach sleeps on, even as the bat flies through it" {
-  var game = each(game_with_owls([(6, 0)], [Point { x: 3, y: 0 }]), game_with_owls([(13, 0)]))
+  var game = each(
+    game_in_room(hall([from_bat(3, 0)]), owls: [from_bat(6, 0)]),
+    game_in_room(owls: [from_bat(13, 0)]),
+  )
   owls = copy game.owls
   game.call(:click)
-  game.run(40)
+  run(edit game, 40)
   expect game.owl_echoes().is_empty()
   var has_met = false
   for (way, cells) in [(Direction.up, 2), (:right, 5), (:down, 2), (:right, 10)] {
     game.steer(way)
     for _ in 0..cells {
-      game.run(4)
+      run(edit game, 4)
       has_met = has_met or game.bat.at == owls[0].at
     }
   }
@@ -352,89 +363,88 @@ test "an owl that a click doesn't reach sleeps on, even as the bat flies through
 }
 
 test "clicking five times a second doesn't hold an owl off" {
-  offset = each((10, 0), (-8, 6), (7, -7), (0, 10), (-12, 0), (9, 7))
-  var game = game_with_owls([offset])
+  (dx, dy) = each((10, 0), (-8, 6), (7, -7), (0, 10), (-12, 0), (9, 7))
+  var game = game_in_room(owls: [from_bat(dx, dy)])
   while game.bat.ticks_dazed == 0 {
     expect game.ticks < 90
     game.call(:click)
-    game.run(1)
+    run(edit game, 1)
   }
 
   expect game.bat.energy == 600 - game.ticks - 240
 }
 
 test "an owl catches up with a bat that keeps clicking as it flies away" {
-  var game = game_with_owls([(-2, 0)])
+  var game = game_in_room(owls: [from_bat(-2, 0)])
   game.steer(:right)
   while game.bat.ticks_dazed == 0 {
     expect game.ticks < 120
     game.call(:click)
-    game.run(1)
+    run(edit game, 1)
   }
 
   // The strike doesn't stop the bat.
   struck_at = game.bat.at
-  game.run(8)
+  run(edit game, 8)
   expect game.bat.at == struck_at.offset(2, 0)
 }
 
 test "each owl strikes for itself, even from the bat's own cell" {
-  var game = game_with_owls([(0, 0), (1, 0)])
+  var game = game_in_room(owls: [from_bat(0, 0), from_bat(1, 0)])
   game.call(:click)
-  game.run(24)
+  run(edit game, 24)
   expect game.bat.energy == 600 - 24
-  game.run(1)
+  run(edit game, 1)
   expect game.bat.energy == 600 - 25 - 2 * 240
 }
 
 test "a cry that arrives on the tick of a strike beats it, and one that's a tick later doesn't" {
   (delay, hurt) = each((23, 0), (24, 240))
-  var game = game_with_owls([(3, 0)])
+  var game = game_in_room(owls: [from_bat(3, 0)])
   game.call(:click)
-  game.run(delay + 1)
+  run(edit game, delay + 1)
   game.call(:cry)
-  game.run(10)
+  run(edit game, 10)
   expect game.bat.energy == 600 - game.ticks - 30 - hurt
 }
 
 test "reaching the exit on the tick of a strike beats it" {
   (exit_gap, stage, energy) = each((9, Stage.escaped, 200 - 28), (10, Stage.caught, 0))
-  var game = game_with_owls([(4, 0)], energy: 200)
+  var game = game_in_room(energy: 200, owls: [from_bat(4, 0)])
   game.exit = game.bat.at.offset(exit_gap, 0)
   game.call(:click)
   game.steer(:right)
-  game.run(28)
+  run(edit game, 28)
   expect game.stage == stage and game.bat.energy == energy
 }
 
 test "a strike that leaves no energy ends the flight, and one that leaves any doesn't" {
   (energy, stage) = each((48 + 240, Stage.caught), (48 + 241, Stage.starved))
-  var game = game_with_owls([(10, 0)], energy: energy)
+  var game = game_in_room(energy: energy, owls: [from_bat(10, 0)])
   game.call(:click)
-  game.run(60)
+  run(edit game, 60)
   expect game.stage == stage and game.is_over()
 }
 
 test "owls and moths ignore each other" {
-  var game = game_with_owls([(10, 0)])
-  moths = [6, 10].map(dx => Moth.new(game.bat.at.offset(dx, 0)))
-  game.moths = copy moths
+  var game = game_in_room(moths: [from_bat(6, 0), from_bat(10, 0)], owls: [from_bat(10, 0)])
+  moths = copy game.moths
   game.call(:click)
-  game.run(48)
-  expect game.moths == moths[..] and game.bat.energy == 600 - 48 - 240
+  run(edit game, 48)
+  expect game.moths == moths and game.bat.energy == 600 - 48 - 240
 }
 
 test "a ring that meets or overtakes a flying owl shows it once, and the glimmer stays" {
-  offset = each((11, 0), (-8, 8), (-11, 2), (5, -10))
-  var game = game_with_owls([offset])
+  (dx, dy) = each((11, 0), (-8, 8), (-11, 2), (5, -10))
+  var game = game_in_room(owls: [from_bat(dx, dy)])
   game.call(:click)
   game.steer(:right)
-  game.run(each(28..44))
+  run(edit game, each(28..44))
   game.glimmers = Glimmers.new()
   game.call(each(Call.all))
   var found = List<Point>()
   for _ in 0..40 {
-    game.run(1)
+    run(edit game, 1)
     for (at, _) in game.owl_echoes() { found.push_unique(at) }
     expect found.size <= 1 and game.owl_echoes().size == found.size
   }
@@ -442,8 +452,8 @@ test "a ring that meets or overtakes a flying owl shows it once, and the glimmer
 
 test "among pillars, owls keep to the air, and only fly toward clicks that they heard" (seed: Int) {
   var rng = random.new(seed)
-  spots = rng.sample(Point { x: 0, y: 0 }.square(9).filter(at => at.x != 0 or at.y != 0), 24)
-  var game = game_with_owls(spots[..4].map(at => (at.x, at.y)), spots[4..], 1200)
+  spots = rng.sample(home.square(9).filter(at => at != home), 24)
+  var game = game_in_room(hall(spots[4..]), energy: 1200, owls: spots[..4])
   var goals: [Point?; 4] = [none; 4]
   game.call(:click)
   for _ in 0..150 {
@@ -466,20 +476,4 @@ test "among pillars, owls keep to the air, and only fly toward clicks that they 
       }
     }
   }
-}
-
-// The same game, with a bat that has just reached the exit with this much energy.
-pub fn escaped_with(game: Game, energy: Energy) -> Game {
-  Game { ..game, bat: Bat.new(game.exit, energy), stage: :escaped }
-}
-
-// The same game, with the bat one step to the left of reaching the exit, and of eating a moth.
-pub fn with_moth_at_exit(game: Game, energy: Energy) -> Game {
-  Game { ..game, bat: Bat.new(game.exit.offset(-2, -2), energy), moths: [Moth.new(game.exit)] }
-}
-
-pub fn at_stage(game: Game, stage: Stage) -> Game { Game { ..game, stage } }
-
-pub fn with_bat_in_row(game: Game, y: Int) -> Game {
-  Game { ..game, bat: Bat.new(Point { x: game.bat.at.x, y }, game.bat.energy) }
 }

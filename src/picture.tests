@@ -1,18 +1,13 @@
 import random
 import extra/tui
 import ./echo { Thing }
-import ./game as games
+import ./game { from_bat, game_in_room, run }
 import ./level { Level }
 import ./sound { Call }
 
 fn new_game(seed: Int = 7) -> Game {
   var rng = random.new(seed)
   Game.new(Level.new(80, 46, 1, edit rng), 1200)
-}
-
-fn run(edit game: Game, ticks: Int) {
-  var rng = random.new(1)
-  for _ in 0..ticks { game.tick(edit rng) }
 }
 
 fn drawn(game: Game, size: (Int, Int) = (80, 23), shading: Shading = :smooth) -> Frame {
@@ -421,14 +416,14 @@ test "in one character, an owl's echo shows over a moth's, and a hunting owl's o
     (Thing.hunting_owl, hurt_light, Thing.moth),
     (Thing.hunting_owl, hurt_light, Thing.idle_owl),
   )
-  game = games.game_with_echoes([(first, shown), (second, hidden)])
+  game = game_in_room(echoes: [(first, shown), (second, hidden)])
   expect glyph_at(game, upper, each(Shading.all)) is Glyph { char: 'Ö', color, .. }
     and color == light
 }
 
 test "the cave that's shown at the end has its owls, even one that's on top of the bat" {
-  offset = each((0, 0), (0, -1), (1, -1), (-1, 0), (3, 0))
-  var game = games.game_with_owls([offset, (30, 5)], energy: 750)
+  (dx, dy) = each((0, 0), (0, -1), (1, -1), (-1, 0), (3, 0))
+  var game = game_in_room(energy: 750, owls: [from_bat(dx, dy), from_bat(30, 5)])
   game.call(:click)
   run(edit game, 750)
   shading = each(Shading.all)
@@ -472,7 +467,7 @@ fn light_in_256(color: tui.Color) -> Light {
 
 test "in 256 colors, a hunting owl's echo is red for all its 3 seconds, and an idle one's is gray" {
   call = each(Call.all)
-  var game = games.game_with_owls([(10, 0)])
+  var game = game_in_room(owls: [from_bat(10, 0)])
   perch = game.owls[0].at
   game.call(call)
   run(edit game, 10)
@@ -495,7 +490,7 @@ fn is_red(color: tui.Color) -> Bool {
 
 // The faint glow behind a mark is left out, since it isn't enough to tell the mark by.
 fn looks_of(owl: Thing, at: Point, palette: ColorSupport) -> List<Style> {
-  var game = games.at_stage(games.game_with_echoes([(at, owl)]), :flying)
+  var game = game_in_room(echoes: [(at, owl)], stage: :flying)
   owl_styles(edit game, at, palette).map(style => Style { ..style, background: :usual })
 }
 

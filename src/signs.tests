@@ -1,6 +1,6 @@
 import ./app { Command, app_with }
 import ./digging { Depth }
-import ./game { Stage }
+import ./game { Stage, from_bat, game_in_room }
 
 // The rows that `draw_notice` writes on an empty frame of this size, without their margins.
 fn rows_of(app: App, columns: Int, rows: Int) -> List<Text> {
@@ -31,11 +31,8 @@ test "from 40 columns up, every notice has all its words, in as few rows as it c
     (Stage.caught, Command.confirm),
   ] {
     for is_bat_low in [false, true] {
-      room = game.with_bat_in_row(
-        game.game_with_owls([], energy: energy),
-        if is_bat_low { 25 } else { 5 },
-      )
-      var app = app_with(game.at_stage(room, stage), depth)
+      bat = from_bat(0, if is_bat_low { 10 } else { -10 })
+      var app = app_with(game_in_room(bat: bat, energy: energy, stage: stage), depth)
       _ = app.obey(command, 80, 46)
       whole = words_of(rows_of(app, 200, rows))
       expect whole.size >= 9
@@ -71,8 +68,7 @@ test "from 40 columns up, the title has all its words, and a short screen loses 
 
 test "at 80 by 24, each notice takes one row" {
   stage = each(Stage.roosting, Stage.escaped, Stage.starved, Stage.caught)
-  room = game.game_with_owls([], energy: each(30, 600))
-  app = app_with(game.at_stage(room, stage), each(1, 2, 100))
+  app = app_with(game_in_room(energy: each(30, 600), stage: stage), each(1, 2, 100))
   expect rows_of(app, 80, 23).count(row => not row.is_empty()) == 1
 }
 
@@ -82,7 +78,7 @@ test "any cave that opens with 8 seconds or less says to click, and any other to
   depth: Depth,
   energy: Energy,
 ) {
-  shown = opening_notice(app_with(game.game_with_owls([], energy: energy), depth))
+  shown = opening_notice(app_with(game_in_room(energy: energy), depth))
   expect shown.starts_with("Cave {depth}. ")
   expect shown.contains("Press C") == (energy <= 8 * 30)
   expect shown.contains("Press Space") == (energy > 8 * 30)

@@ -1,7 +1,7 @@
 // A Session runs the view with no terminal.
 import random
 import extra/tui { Frame }
-import ./game { Game }
+import ./game { Game, from_bat, game_in_room }
 import ./geometry { Direction }
 import ./level { Level }
 import ./sound { Call }
@@ -359,7 +359,7 @@ test "when no run is under way, Y does nothing, and one Q or Esc quits" {
 
 // A player whose bat is 10 cells from a sleeping owl.
 fn player_near_owl(energy: Int = 600) -> Player {
-  Player { app: app.app_with(game.game_with_owls([(10, 0)], energy: energy)) }
+  Player { app: app.app_with(game_in_room(energy: energy, owls: [from_bat(10, 0)])) }
 }
 
 type Hue = red | gray
@@ -439,7 +439,7 @@ test "the warning goes when the flight ends, though the owl was still hunting" {
 
 test "from 40 columns up, the status line has the energy, the cave, the arrow and any warning" {
   (depth, moths) = each((2, 0), (12, 57), (12, 130), (1000, 9999))
-  var calm = Player { app: app.app_with(game.game_with_owls([(10, 0)]), depth, moths) }
+  var calm = Player { app: app.app_with(game_in_room(owls: [from_bat(10, 0)]), depth, moths) }
   var hunted = Player { app: calm.app }
   hunted.press("c")
   hunted.wait(10)
@@ -456,7 +456,7 @@ test "from 40 columns up, the status line has the energy, the cave, the arrow an
 
 test "caves other than the second open with the usual advice" {
   depth = each(1, 3, 4)
-  var player = Player { app: app.app_with(game.game_with_owls([]), depth) }
+  var player = Player { app: app.app_with(game_in_room(), depth) }
   expect player.sees("Cave {depth}. Press Space to cry out, and an arrow to fly.")
 }
 
