@@ -1,40 +1,31 @@
+import ./flights { fly, route_of }
 import ./game { from_bat, game_in_room }
 import ./geometry { Point }
 
-fn started(seed: u64) -> App {
+// Fixtures. Other modules' tests use these too, but only this file can set an App's fields.
+
+// An app that's waiting at the start of a seed's cave 1, on an 80 by 24 terminal.
+pub fn started(seed: u64) -> App {
   var app = App.new(seed)
   app.proceed(80, 46)
   app
 }
 
+// An app that's waiting at the start of this game.
+pub fn app_with(current: Game, depth: Depth = 2, moths_eaten: Size = 0) -> App {
+  App { ..App.new(3), game: current, depth, moths_in_earlier_caves: moths_eaten }
+}
+
+// Puts the bat at the exit with this much energy, as if it had flown there.
+pub fn leave_with(edit app: App, energy: Energy) {
+  app.game = game.escaped_with(app.current(), energy)
+}
+
 fn App.current(self) -> Game { @game else panic("it's at the title") }
-
-// The route that's planned for one of a seed's caves.
-pub fn route_of(seed: u64, depth: Depth) -> List<Point> {
-  var rng = random.stream(seed, 0)
-  List.filled_by(depth, i => Level.new(80, 46, i + 1, edit rng))[depth - 1].plan.route
-}
-
-fn App.escape(edit self, seed: u64) { fly(edit self, route_of(seed, 1)) }
-
-// After each step, the bat hovers for `pause` ticks.
-pub fn fly(edit app: App, route: [Point], pause: Size = 0) {
-  for step in 1..route.size {
-    way = Direction.all.first_where(way => route[step - 1].step(way) == route[step])
-      else panic("it jumps")
-
-    // Turning around takes two presses.
-    app.steer(way)
-    app.steer(way)
-    for _ in 0..4 { app.tick() }
-    if pause > 0 { app.steer(way.opposite()) }
-    for _ in 0..pause { app.tick() }
-  }
-}
 
 test "the exit leads to a deeper cave that fits the screen, and the score carries over" {
   var app = started(3)
-  app.escape(3)
+  fly(edit app, route_of(3, 1))
   finished = app.current()
   expect finished.stage is :escaped and finished.moths_eaten > 0 and finished.bat.energy > 750
   app.proceed(100, 60)
@@ -45,7 +36,7 @@ test "the exit leads to a deeper cave that fits the screen, and the score carrie
 
 test "after starving, the bat starts over" {
   var app = started(3)
-  app.escape(3)
+  fly(edit app, route_of(3, 1))
   app.proceed(80, 46)
   app.call(:click)
   for _ in 0..1200 { app.tick() }
@@ -148,17 +139,12 @@ test "a seed gives the same owls however cave 1 was played" {
   var quiet = started(3), noisy = started(3)
   noisy.call(:cry)
   for _ in 0..90 { noisy.tick() }
-  quiet.escape(3)
-  noisy.escape(3)
+  fly(edit quiet, route_of(3, 1))
+  fly(edit noisy, route_of(3, 1))
   quiet.proceed(80, 46)
   noisy.proceed(80, 46)
   expect quiet.depth == 2 and quiet.current().owls.size == 1
   expect noisy.current().owls == quiet.current().owls
-}
-
-// An app that's waiting at the start of this game.
-pub fn app_with(current: Game, depth: Depth = 2, moths_eaten: Size = 0) -> App {
-  App { ..App.new(3), game: current, depth, moths_in_earlier_caves: moths_eaten }
 }
 
 test "after an owl gets the bat, it starts over" {
@@ -168,11 +154,6 @@ test "after an owl gets the bat, it starts over" {
   expect app.current().stage is :caught and not app.is_run_under_way()
   app.proceed(80, 46)
   expect app.depth == 1 and app.current().owls.is_empty() and app.current().bat.energy == 750
-}
-
-// Puts the bat at the exit with this much energy, as if it had flown there.
-pub fn leave_with(edit app: App, energy: Energy) {
-  app.game = game.escaped_with(app.current(), energy)
 }
 
 test "a seed gives the same rock, exits, moths and owls, however hungry the bat leaves each cave" {

@@ -1,4 +1,6 @@
+import ./app { app_with }
 import ./digging { Depth }
+import ./flights { fly }
 import ./sketch { cave_of, place_of, room }
 
 // Fixtures. Other modules' tests use these too, but only this file can set a Game's fields.
@@ -99,19 +101,15 @@ test "reaching the exit with the last of its energy is an escape" {
 test "a starving bat that flies a level's route at half speed gets out" (depth: Depth, seed: Int) {
   var rng = random.new(seed)
   level = Level.new(120, 60, depth, edit rng)
-  var game = Game.new(level, 1)
-  for next in level.plan.route[1..] {
-    if game.stage is :escaped { break }
-    way = Direction.all.first_where(way => game.bat.at.step(way) == next)
-      else panic("it's off the route")
-    game.steer(way)
-    run(edit game, 4)
-    game.steer(way.opposite())
-    run(edit game, 4)
-    expect game.bat.at == next and game.bat.ticks_dazed == 0
+  route = level.plan.route
+  var app = app_with(Game.new(level, 1))
+  for step in 1..route.size {
+    if app.game?.stage == some(:escaped) { break }
+    fly(edit app, route[step - 1..=step], pause: 4)
+    expect app.game is some(game) and game.bat.at == route[step] and game.bat.ticks_dazed == 0
   }
 
-  expect game.stage is :escaped
+  expect app.game?.stage == some(:escaped)
 }
 
 // Whether sound can get from one cell to another, judged by a walk in small steps.

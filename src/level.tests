@@ -1,3 +1,4 @@
+import ./flights { levels_of }
 import ./routes
 import ./sketch { room }
 
@@ -28,8 +29,7 @@ test "a level of any size has a far exit, and moths that can all be reached" (
 }
 
 test "a cave that's short enough to need no moth may have none" {
-  var rng = random.stream(1348, 0)
-  plan = List.filled_by(12, i => Level.new(48, 40, i + 1, edit rng))[11].plan
+  plan = levels_of(1348, 12, 48, 40)[11].plan
   expect plan.moths.is_empty() and plan != bare_hall() and can_be_finished(plan)
 }
 
@@ -177,8 +177,7 @@ test "there are fewer owls only if there's no room" (seed: Int) {
 pub fn checksum(cells: [Point]) -> Int { cells.sum(at => at.x + 80 * at.y) }
 
 test "a seed gives the air, exits and moths that it did before there were owls" {
-  var rng = random.stream(3, 0)
-  levels = List.filled_by(20, i => Level.new(80, 46, i + 1, edit rng))
+  levels = levels_of(3, 20)
   grid = cells_between(Point { x: 0, y: 0 }, Point { x: 79, y: 45 })
   for (depth, owls, air, exit, moths) in [
     (1, 0, 4084642, 3036, 12747),

@@ -1,6 +1,8 @@
 import random
 import extra/tui
+import ./app { app_with }
 import ./echo { Thing }
+import ./flights { fly_a_cell, ways_along }
 import ./game { from_bat, game_in_room, run }
 import ./level { Level }
 import ./sound { Call }
@@ -254,30 +256,23 @@ data Tour { corners: Set<Point>, things: Set<Thing>, moths_eaten: Int }
 fn tour(seed: Int, size: (Int, Int), shading: Shading, straying: F64) -> Tour {
   var rng = random.new(seed)
   level = Level.new(48, 40, 1 + rng.below(9), edit rng)
-  route = level.plan.route
-  var game = Game.new(level, 1200), corners = Set<Point>(), things = Set<Thing>()
-  corners.add(expect_true_screen(game, size, shading))
-  for step in 1..route.size {
-    planned = Direction.all.first_where(way => route[step - 1].step(way) == route[step])
-      else panic("it jumps")
+  first = Game.new(level, 1200)
+  var app = app_with(first), corners = Set<Point>(), things = Set<Thing>()
+  corners.add(expect_true_screen(first, size, shading))
+  for planned in ways_along(level.plan.route) {
     way = if rng.chance(straying) { Direction.up } else { planned }
-    while game.bat.heading != some(way) { game.steer(way) }
     if rng.chance(0.3) {
-      game.call(if rng.chance(0.15) { Call.cry } else { Call.click })
+      _ = app.obey(:call(if rng.chance(0.15) { :cry } else { :click }), 48, 40)
     }
 
-    for _ in 0..4 {
-      game.tick(edit rng)
-      if game.is_over() {
-        return Tour { corners, things, moths_eaten: game.moths_eaten }
-      }
-
+    fly_a_cell(edit app, way, game => {
+      if game.is_over() { return }
       corners.add(expect_true_screen(game, size, shading))
       for _, heard in game.glimmers.echoes { things.add(heard.thing) }
-    }
+    })
   }
 
-  Tour { corners, things, moths_eaten: game.moths_eaten }
+  Tour { corners, things, moths_eaten: app.moths_eaten() }
 }
 
 test "as the bat flies, eats and scrolls the view, every cell is drawn as what was heard there" {

@@ -1,5 +1,6 @@
-import ./app { Command, app_with }
+import ./app { Command, app_with, leave_with, started }
 import ./digging { Depth }
+import ./flights { fly, route_of }
 import ./game { Stage, from_bat, game_in_room }
 
 // The rows that `draw_notice` writes on an empty frame of this size, without their margins.
@@ -86,11 +87,10 @@ test "any cave that opens with 8 seconds or less says to click, and any other to
 
 test "a starving bat that does as it's told can still get out, at full speed or half" {
   seed = u64(each(0..100))
-  var opened = App.new(seed)
+  var opened = started(seed)
+  leave_with(edit opened, 30)
   _ = opened.obey(:proceed, 80, 46)
-  app.leave_with(edit opened, 30)
-  _ = opened.obey(:proceed, 80, 46)
-  route = app.route_of(seed, 2)
+  route = route_of(seed, 2)
   for pause in [0, 4] {
     var flown = copy opened
     _ = flown.obey(
@@ -98,7 +98,7 @@ test "a starving bat that does as it's told can still get out, at full speed or 
       80,
       46,
     )
-    app.fly(edit flown, route, pause)
+    fly(edit flown, route, pause)
     expect flown.game?.stage == some(:escaped)
   }
 }

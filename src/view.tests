@@ -1,9 +1,7 @@
 // A Session runs the view with no terminal.
-import random
 import extra/tui { Frame }
+import ./flights { fly, route_of }
 import ./game { Game, from_bat, game_in_room }
-import ./geometry { Direction }
-import ./level { Level }
 import ./sound { Call }
 
 type Player { app: App = App.new(3), session: ui.Session = ui.Session.new((80, 24)) }
@@ -176,17 +174,7 @@ fn Player.is_asked(edit self) -> Bool { @sees(question) and not @session.has_qui
 // every tick would be slow.
 fn Player.escape(edit self) {
   @press("\r")
-  var rng = random.stream(3, 0)
-  route = Level.new(80, 46, 1, edit rng).plan.route
-  for step in 1..route.size {
-    way = Direction.all.first_where(way => route[step - 1].step(way) == route[step])
-      else panic("it jumps")
-
-    // Turning around takes two presses.
-    for _ in 0..2 { _ = @app.obey(:steer(way), 80, 46) }
-    for _ in 0..4 { @app.tick() }
-  }
-
+  fly(edit @app, route_of(3, 1))
   expect @sees(escape_notice)
 }
 
