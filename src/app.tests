@@ -1,4 +1,4 @@
-import ./flights { fly, route_of }
+import ./flights { fly, levels_of, route_of }
 import ./game { from_bat, game_in_room }
 import ./geometry { Point }
 
@@ -158,27 +158,14 @@ test "after an owl gets the bat, it starts over" {
 
 test "a seed gives the same rock, exits, moths and owls, however hungry the bat leaves each cave" {
   energy = each(0, 14 * 30, 40 * 30)
-  grid = geometry.cells_between(Point { x: 0, y: 0 }, Point { x: 79, y: 45 })
   var app = started(3)
-
-  // These are caves 2 to 9, as they were when each began with a refill.
-  for (air, exit, moths, owls) in [
-    (3589661, 2634, 18553, 1716),
-    (3321035, 2634, 17804, 2934),
-    (3246286, 2872, 7202, 2654),
-    (2390907, 2873, 6049, 4349),
-    (2783112, 2550, 7849, 8448),
-    (2661786, 2628, 7629, 6315),
-    (2705056, 873, 11982, 10010),
-    (2794951, 2954, 9979, 6392),
-  ] {
+  for level in levels_of(3, 9)[1..] {
     leave_with(edit app, energy)
     app.proceed(80, 46)
     current = app.current()
-    expect level.checksum(grid.filter(at => current.cave.is_open(at))) == air
-    expect level.checksum([current.exit]) == exit
-    expect level.checksum(current.moths.map(moth => moth.at)) == moths
-    expect level.checksum(current.owls.map(owl => owl.at)) == owls
+    expect current.cave == level.plan.cave and current.exit == level.plan.exit
+    expect current.moths.map(moth => moth.at) == level.plan.moths
+    expect current.owls.map(owl => owl.at) == level.owls
   }
 
   expect app.depth == 9

@@ -174,26 +174,27 @@ test "there are fewer owls only if there's no room" (seed: Int) {
   expect_fair_owls(plan, owls)
 }
 
-pub fn checksum(cells: [Point]) -> Int { cells.sum(at => at.x + 80 * at.y) }
+fn checksum(cells: [Point]) -> Int { cells.sum(at => at.x + 80 * at.y) }
 
-test "a seed gives the air, exits and moths that it did before there were owls" {
+// Players come back to a seed for its caves, so a change to any of these numbers is a bug.
+test "seed 3 gives the air, exits, moths and owls that it always has" {
   levels = levels_of(3, 20)
   grid = cells_between(Point { x: 0, y: 0 }, Point { x: 79, y: 45 })
-  for (depth, owls, air, exit, moths) in [
-    (1, 0, 4084642, 3036, 12747),
-    (2, 1, 3589661, 2634, 18553),
-    (3, 1, 3321035, 2634, 17804),
-    (4, 2, 3246286, 2872, 7202),
-    (5, 2, 2390907, 2873, 6049),
-    (6, 3, 2783112, 2550, 7849),
-    (7, 3, 2661786, 2628, 7629),
-    (8, 4, 2705056, 873, 11982),
-    (9, 4, 2794951, 2954, 9979),
-    (20, 4, 2563410, 711, 3633),
+  for (depth, air, exit, moths, owl_count, owls) in [
+    (1, 4084642, 3036, 12747, 0, 0),
+    (2, 3589661, 2634, 18553, 1, 1716),
+    (3, 3321035, 2634, 17804, 1, 2934),
+    (4, 3246286, 2872, 7202, 2, 2654),
+    (5, 2390907, 2873, 6049, 2, 4349),
+    (6, 2783112, 2550, 7849, 3, 8448),
+    (7, 2661786, 2628, 7629, 3, 6315),
+    (8, 2705056, 873, 11982, 4, 10010),
+    (9, 2794951, 2954, 9979, 4, 6392),
+    (20, 2563410, 711, 3633, 4, 9315),
   ] {
-    plan = levels[depth - 1].plan
-    expect levels[depth - 1].owls.size == owls
-    expect checksum(grid.filter(at => plan.cave.is_open(at))) == air
-    expect checksum([plan.exit]) == exit and checksum(plan.moths) == moths
+    level = levels[depth - 1]
+    expect checksum(grid.filter(at => level.plan.cave.is_open(at))) == air
+    expect checksum([level.plan.exit]) == exit and checksum(level.plan.moths) == moths
+    expect level.owls.size == owl_count and checksum(level.owls) == owls
   }
 }
