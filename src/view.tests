@@ -1,31 +1,8 @@
-// A Session runs the view with no terminal.
 import extra/tui { Frame }
-import ./flights { fly, route_of }
-import ./game { Game, from_bat, game_in_room }
+import ./player { Player, cave_2_notice, escape_notice, player_leaving, player_near_owl, question }
 import ./sound { Call }
 
-type Player { app: App = App.new(3), session: ui.Session = ui.Session.new((80, 24)) }
-
-fn Player.frame(edit self) -> Frame {
-  @session.render((edit provider) => with ui.View = edit provider { show(edit @app, :true_color) })
-}
-
-fn Player.press(edit self, keys: Str) {
-  _ = @frame()
-  @session.send_keys(keys)
-  _ = @frame()
-}
-
-fn Player.wait(edit self, ticks: Int) {
-  for _ in 0..ticks {
-    @session.advance(1s / 30)
-    _ = @frame()
-  }
-}
-
-fn Player.sees(edit self, text: Str) -> Bool { @frame().text().contains(text) }
-
-fn Player.game(self) -> Game { @app.game else panic("it's at the title") }
+// Keys.
 
 test "Enter starts a cave that fills the screen above the status line" {
   var player = Player {}
@@ -100,55 +77,7 @@ test "no keys or resizing upset a cave" (actions: List<Action>) {
   }
 }
 
-test "the title explains the calls and the owls, and keeps its prompt on a short screen" {
-  var player = Player {}
-  expect player.sees("scatter the moths") and player.sees("sneak up")
-  expect player.sees("Owls Ö hunt by your clicks. A cry dazes them.")
-  player.session.resize((40, 5))
-  expect player.sees("Press Enter")
-}
-
-test "the title says that energy carries over, and shows whole at 80 by 24, with its bat" {
-  var player = Player {}
-  lines = player.frame().text().lines().map(line => Text(line.trim()))
-  expect lines.filter(line => not line.is_empty()) == [
-    "▄▄█▀    ▄ ▄    ▀█▄▄",
-    "▄█████▄▄▄ ███ ▄▄▄█████▄",
-    "█████████████████████████",
-    "█▀  ▀█▀ ▀▀█████▀▀ ▀█▀  ▀█",
-    "▀█▀",
-    "B A T   I N   A   B L A C K   C A V E",
-    "Arrows, WASD  fly; steer backward to hover",
-    "Space         cry: see far, but scatter the moths",
-    "C or K        click: see near, and sneak up",
-    "P, Q          pause, quit",
-    "Eat moths ж to keep flying, and keep off the rock.",
-    "Your energy carries over to the next cave.",
-    "Owls Ö hunt by your clicks. A cry dazes them.",
-    "Find the green exit. The arrow points toward it.",
-    "Press Enter to begin",
-  ]
-}
-
-test "the arrow points to the exit, and the first hint goes at the first call" {
-  var player = Player {}
-  player.press("\r")
-  expect player.game().exit.x > player.game().bat.at.x + 40
-  expect (player.sees("exit →") or player.sees("exit ↗")) and player.sees("Press Space")
-  player.press(" ")
-  expect not player.sees("Press Space")
-}
-
-test "a second cry doesn't show a moth where the first one did" {
-  var player = Player {}
-  player.press("\r")
-  for cry in 1..=2 {
-    player.press(" ")
-    player.wait(45)
-    expect (player.frame().text().lines()[21].char_list().get(44) == some('ж')) == (cry == 1)
-    player.wait(105)
-  }
-}
+// The cave on the screen.
 
 test "in mid-flight, the screen above the status line has the cave's picture and nothing else" {
   var player = Player {}
@@ -164,25 +93,126 @@ test "in mid-flight, the screen above the status line has the cave's picture and
   }
 }
 
-const question = "Quit? Press Y to quit, or P to go on."
-const escape_notice = "You found the way on! Press Enter for cave 2."
-const cave_2_notice = "Cave 2. Owls hunt by your clicks. Press Space to daze them."
+test "a second cry doesn't show a moth where the first one did" {
+  var player = Player {}
+  player.press("\r")
+  for cry in 1..=2 {
+    player.press(" ")
+    player.wait(45)
+    expect (player.frame().text().lines()[21].char_list().get(44) == some('ж')) == (cry == 1)
+    player.wait(105)
+  }
+}
+
+// Energy from cave to cave.
+
+test "a bat lasts just as long as the energy that it carried over, and then starts over with 25s" {
+  (depth, ticks, shown) = each((1, 420, "energy 14s"), (2, 585, "energy 20s"))
+  var player = player_leaving(depth, ticks)
+  expect player.sees(shown)
+  player.press("\r")
+  expect player.sees(shown) and player.status().contains("cave {depth + 1}")
+
+  // Steering one way and then back makes the bat hover.
+  player.press("da")
+  player.wait(ticks - 1)
+  expect player.app.is_running()
+  player.wait(1)
+  expect player.sees("Too hungry")
+  player.press("\r")
+  expect player.sees("energy 25s") and player.sees("cave 1") and player.game().bat.energy == 750
+}
+
+test "waiting at the exit, at the next cave's start or at the question costs no energy" {
+  var player = player_leaving(1, 16 * 30)
+  player.wait(300)
+  player.press("\r")
+  player.wait(300)
+  player.press("q")
+  expect player.is_asked()
+  player.press("p")
+  expect player.sees(cave_2_notice) and player.sees("energy 16s")
+  expect player.game().bat.energy == 16 * 30
+}
+
+// Owls.
+
+type Hue = red | gray
+
+// The hue of each place where the screen has this text.
+fn Player.hues_of(edit self, text: Str) -> List<Hue> {
+  @frame().runs().flat_map(row => row.filter(run => run.text.contains(text))).map(run => {
+    :rgb(r, g, b) = run.style.color else panic("it has the terminal's own color")
+    expect (r == g and g == b) or r > 3 * Int(max(g, b))
+    if r == g { Hue.gray } else { Hue.red }
+  })
+}
+
+test "a red owl and a warning show when a click gets there, and the warning goes at the strike" {
+  var player = player_near_owl()
+  player.press("c")
+  player.wait(9)
+  expect not player.sees("Ö") and not player.sees("Owl!") and player.sees("P pause")
+  player.wait(1)
+  expect player.hues_of("Ö") == [:red] and player.hues_of("Owl!") == [:red]
+  expect player.status().trim() == "energy 20s ━━━━━━──────  cave 2  ж 0  exit →  Owl!"
+  player.wait(37)
+  expect player.sees("Owl!") and player.sees("energy 19s")
+  player.wait(1)
+  expect not player.sees("Owl!") and player.sees("energy 11s") and player.sees("P pause")
+  expect player.hues_of("▄").has(:red) or player.hues_of("▀").has(:red)
+}
+
+test "a cry turns the owl gray and ends the warning, and clicks only wake it once its daze is over" {
+  var player = player_near_owl()
+  perch = player.game().owls[0].at
+  player.press("c")
+  player.wait(15)
+  player.press(" ")
+  player.wait(10)
+  expect player.hues_of("Ö") == [:gray] and not player.sees("Owl!")
+  player.wait(50)
+  player.press("c")
+  player.wait(10)
+  expect player.hues_of("Ö") == [:gray] and not player.sees("Owl!")
+  expect player.game().glimmers.echoes[perch].age == 0
+  player.wait(110)
+  player.press("c")
+  player.wait(10)
+  expect player.hues_of("Ö") == [:red] and player.sees("Owl!") and player.game().owls[0].at == perch
+}
+
+test "an owl stops for the question or a pause, and then flies on and ends the run" {
+  var player = player_near_owl(180)
+  perch = player.game().owls[0].at
+  player.press("c")
+  player.wait(40)
+  before = player.game()
+  expect before.owls[0].at == perch.offset(-3, 0)
+  player.press(each("q", "p"))
+  player.wait(300)
+  player.press("p")
+  expect player.game() == before
+  player.wait(8)
+  expect player.sees("An owl got you. Press Enter to start over, or Q to quit.")
+  expect player.hues_of("Ö") == [:gray]
+
+  // The room's ceiling is in the lower halves of a row.
+  expect player.sees("▄".repeat(80))
+  player.press("q")
+  expect player.session.has_quit()
+}
+
+test "the warning goes when the flight ends, though the owl was still hunting" {
+  var player = player_near_owl(20)
+  player.press("c")
+  player.wait(20)
+  expect player.sees("Too hungry") and player.hues_of("Ö") == [:red] and not player.sees("Owl!")
+}
+
+// Quitting.
 
 fn Player.is_asked(edit self) -> Bool { @sees(question) and not @session.has_quit() }
-
-// Flies the route that was planned for the first cave. The app is driven directly, since drawing
-// every tick would be slow.
-fn Player.escape(edit self) {
-  @press("\r")
-  fly(edit @app, route_of(3, 1))
-  expect @sees(escape_notice)
-}
-
-fn Player.starve(edit self) {
-  @press("c")
-  while @app.is_running() { @app.tick() }
-  expect @sees("Too hungry")
-}
 
 // The parts of a run.
 type Scene = clicked | moved | paused | escaped | waiting_in_cave_2 | flying_in_cave_2
@@ -343,214 +373,4 @@ test "when no run is under way, Y does nothing, and one Q or Esc quits" {
   expect not player.session.has_quit() and player.frame().runs() == screen
   player.press(each("q", "Q", "\x1b"))
   expect player.session.has_quit()
-}
-
-// A player whose bat is 10 cells from a sleeping owl.
-fn player_near_owl(energy: Int = 600) -> Player {
-  Player { app: app.app_with(game_in_room(energy: energy, owls: [from_bat(10, 0)])) }
-}
-
-type Hue = red | gray
-
-// The hue of each place where the screen has this text.
-fn Player.hues_of(edit self, text: Str) -> List<Hue> {
-  @frame().runs().flat_map(row => row.filter(run => run.text.contains(text))).map(run => {
-    :rgb(r, g, b) = run.style.color else panic("it has the terminal's own color")
-    expect (r == g and g == b) or r > 3 * Int(max(g, b))
-    if r == g { Hue.gray } else { Hue.red }
-  })
-}
-
-fn Player.status(edit self) -> Text { @frame().text().lines().last() else panic("it's blank") }
-
-test "a red owl and a warning show when a click gets there, and the warning goes at the strike" {
-  var player = player_near_owl()
-  player.press("c")
-  player.wait(9)
-  expect not player.sees("Ö") and not player.sees("Owl!") and player.sees("P pause")
-  player.wait(1)
-  expect player.hues_of("Ö") == [:red] and player.hues_of("Owl!") == [:red]
-  expect player.status().trim() == "energy 20s ━━━━━━──────  cave 2  ж 0  exit →  Owl!"
-  player.wait(37)
-  expect player.sees("Owl!") and player.sees("energy 19s")
-  player.wait(1)
-  expect not player.sees("Owl!") and player.sees("energy 11s") and player.sees("P pause")
-  expect player.hues_of("▄").has(:red) or player.hues_of("▀").has(:red)
-}
-
-test "a cry turns the owl gray and ends the warning, and clicks only wake it once its daze is over" {
-  var player = player_near_owl()
-  perch = player.game().owls[0].at
-  player.press("c")
-  player.wait(15)
-  player.press(" ")
-  player.wait(10)
-  expect player.hues_of("Ö") == [:gray] and not player.sees("Owl!")
-  player.wait(50)
-  player.press("c")
-  player.wait(10)
-  expect player.hues_of("Ö") == [:gray] and not player.sees("Owl!")
-  expect player.game().glimmers.echoes[perch].age == 0
-  player.wait(110)
-  player.press("c")
-  player.wait(10)
-  expect player.hues_of("Ö") == [:red] and player.sees("Owl!") and player.game().owls[0].at == perch
-}
-
-test "an owl stops for the question or a pause, and then flies on and ends the run" {
-  var player = player_near_owl(180)
-  perch = player.game().owls[0].at
-  player.press("c")
-  player.wait(40)
-  before = player.game()
-  expect before.owls[0].at == perch.offset(-3, 0)
-  player.press(each("q", "p"))
-  player.wait(300)
-  player.press("p")
-  expect player.game() == before
-  player.wait(8)
-  expect player.sees("An owl got you. Press Enter to start over, or Q to quit.")
-  expect player.hues_of("Ö") == [:gray]
-
-  // The room's ceiling is in the lower halves of a row.
-  expect player.sees("▄".repeat(80))
-  player.press("q")
-  expect player.session.has_quit()
-}
-
-test "the warning goes when the flight ends, though the owl was still hunting" {
-  var player = player_near_owl(20)
-  player.press("c")
-  player.wait(20)
-  expect player.sees("Too hungry") and player.hues_of("Ö") == [:red] and not player.sees("Owl!")
-}
-
-test "from 40 columns up, the status line has the energy, the cave, the arrow and any warning" {
-  (depth, moths) = each((2, 0), (12, 57), (12, 130), (1000, 9999))
-  var calm = Player { app: app.app_with(game_in_room(owls: [from_bat(10, 0)]), depth, moths) }
-  var hunted = Player { app: calm.app }
-  hunted.press("c")
-  hunted.wait(10)
-  for columns in 40..=64 {
-    calm.session.resize((columns, 24))
-    hunted.session.resize((columns, 24))
-    for text in ["energy 20s", "cave {depth} ", "exit →"] {
-      expect calm.status().contains(text) and hunted.status().contains(text)
-    }
-
-    expect hunted.status().contains("Owl!") and not calm.status().contains("Owl!")
-  }
-}
-
-test "caves other than the second open with the usual advice" {
-  depth = each(1, 3, 4)
-  var player = Player { app: app.app_with(game_in_room(), depth) }
-  expect player.sees("Cave {depth}. Press Space to cry out, and an arrow to fly.")
-}
-
-// A player who has just left this cave, and each one before it, with this much energy.
-fn player_leaving(depth: Int, energy: Int) -> Player {
-  var player = Player {}
-  for _ in 0..depth {
-    player.press("\r")
-    app.leave_with(edit player.app, energy)
-  }
-
-  player
-}
-
-test "a bat lasts just as long as the energy that it carried over, and then starts over with 25s" {
-  (depth, ticks, shown) = each((1, 420, "energy 14s"), (2, 585, "energy 20s"))
-  var player = player_leaving(depth, ticks)
-  expect player.sees(shown)
-  player.press("\r")
-  expect player.sees(shown) and player.status().contains("cave {depth + 1}")
-
-  // Steering one way and then back makes the bat hover.
-  player.press("da")
-  player.wait(ticks - 1)
-  expect player.app.is_running()
-  player.wait(1)
-  expect player.sees("Too hungry")
-  player.press("\r")
-  expect player.sees("energy 25s") and player.sees("cave 1") and player.game().bat.energy == 750
-}
-
-test "waiting at the exit, at the next cave's start or at the question costs no energy" {
-  var player = player_leaving(1, 16 * 30)
-  player.wait(300)
-  player.press("\r")
-  player.wait(300)
-  player.press("q")
-  expect player.is_asked()
-  player.press("p")
-  expect player.sees(cave_2_notice) and player.sees("energy 16s")
-  expect player.game().bat.energy == 16 * 30
-}
-
-// The rows that aren't blank, without their margins.
-fn Player.rows(edit self) -> List<Text> {
-  @frame().text().lines().map(line => Text(line.trim())).filter(line => not line.is_empty())
-}
-
-test "at 40 by 24, the title has every word that it does at 80 by 24" {
-  var player = Player {}
-  player.session.resize((40, 24))
-  expect player.rows() == [
-    "B A T   I N   A   B L A C K   C A V E",
-    "Arrows, WASD  fly; steer backward to",
-    "hover",
-    "Space         cry: see far, but scatter",
-    "the moths",
-    "C or K        click: see near, and sneak",
-    "up",
-    "P, Q          pause, quit",
-    "Eat moths ж to keep flying, and keep off",
-    "the rock.",
-    "Your energy carries over to the next",
-    "cave.",
-    "Owls Ö hunt by your clicks. A cry dazes",
-    "them.",
-    "Find the green exit. The arrow points",
-    "toward it.",
-    "Press Enter to begin",
-  ]
-}
-
-test "at 40 by 24, a long notice goes on in the next row" {
-  var player = player_leaving(1, 600)
-  player.session.resize((40, 24))
-  player.press("\r")
-  expect player.sees("Cave 2. Owls hunt by your clicks. Press")
-    and player.sees("Space to daze them.")
-  player.starve()
-  expect player.sees("Too hungry to fly. Press Enter to start")
-    and player.sees("over, or Q to quit.")
-}
-
-fn starving_notice(depth: Int) -> Text {
-  "Cave {depth}. You're starving. Press C to click, as a cry scatters the moths."
-}
-
-test "a starving bat is told to click, until its first move or call, and Space still cries" {
-  var player = Player { app: App.new(11) }
-  player.press("\r")
-  app.leave_with(edit player.app, 30)
-  player.press("\r")
-  expect player.sees("energy  2s") and player.sees(starving_notice(2))
-  key = each("d", "c", " ")
-  player.press(key)
-  expect not player.sees("starving")
-  expect player.game().rings.any(ring => ring.call is :cry) == (key == " ")
-}
-
-test "a bat is starving at 8 seconds, but not at a tick more" {
-  (depth, energy, notice) = each(
-    (1, 240, starving_notice(2)),
-    (1, 241, Text(cave_2_notice)),
-    (2, 600, Text("Cave 3. Press Space to cry out, and an arrow to fly.")),
-  )
-  var player = player_leaving(depth, energy)
-  player.press("\r")
-  expect player.sees(notice)
 }
