@@ -51,6 +51,16 @@ test "it says so if there's no terminal" {
   expect main() == 1 and Log.lines.any(line => line.contains("can't use the terminal"))
 }
 
+test "a bad seed is refused, before the screen is taken over" {
+  (seed, message) = each(
+    ("x", "bat: --seed has to be an integer (see --help)"),
+    ("-1", "bat: --seed is out of range (see --help)"),
+  )
+  Env.arguments = ["--seed", seed]
+  expect main() == 2 and Log.lines == [message]
+  expect not Terminal.has_set_mode and Stdout.out.is_empty()
+}
+
 // The way to a terminal, which takes no output from the start of each stall to its end, and takes
 // `lag` over any other write.
 type Link { opened: MonotonicTime, stalls: List<(Duration, Duration)>, lag: Duration }

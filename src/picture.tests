@@ -429,6 +429,23 @@ test "the cave that's shown at the end has its owls, even one that's on top of t
   }
 }
 
+test "in the cave that's shown at the end, a hunting owl covers an idle one in its character" {
+  // At 80 by 24, these two cells share the character in row 11.
+  (woken, above) = (from_bat(12, 1), from_bat(12, 0))
+  var game =
+    game_in_room(bat: from_bat(0, 1), energy: 20, owls: each([woken, above], [above, woken]))
+  game.call(:click)
+  run(edit game, 20)
+  expect game.stage is :starved and game.owls.all(owl => owl.is_hunting() == (owl.at == woken))
+
+  palette = each(ColorSupport.all)
+  var frame = Frame.new((80, 23))
+  draw(edit frame, game, palette)
+  expect frame.text().count("Ö") == 1 and frame.text().lines()[11].char_list()[woken.x] == 'Ö'
+  owl = frame.runs()[11].first_where(run => run.text == "Ö") else panic("it isn't shown")
+  expect is_red(owl.style.color) and owl.style.reverse == (palette is :no_color | :plain)
+}
+
 // How a terminal with this palette shows the owl whose echo is in this cell, on each tick until the
 // echo has gone. The cave has to be 80 by 31.
 fn owl_styles(edit game: Game, at: Point, palette: ColorSupport) -> List<Style> {

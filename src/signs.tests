@@ -235,3 +235,28 @@ test "from 40 columns up, the status line has the energy, the cave, the arrow an
     expect hunted.status().contains("Owl!") and not calm.status().contains("Owl!")
   }
 }
+
+test "the gauge is yellow down to 9 seconds, and red from 8" {
+  var player = Player {}
+  player.press("\rc")
+  for seconds in reverse 1..=25 {
+    for ticks in [29, 1] {
+      gauge = player.frame().runs()[23].first_where(run => run.text.contains("━"))
+        else panic("it's empty")
+      expect player.status().contains(" {seconds}s ")
+      expect gauge.style.color == if seconds > 8 { :rgb(255, 215, 90) } else { :rgb(255, 70, 60) }
+      for _ in 0..ticks { player.app.tick() }
+    }
+  }
+}
+
+test "on a narrow screen, the gauge shrinks to leave room for the rest" {
+  (columns, status) = each(
+    (44, " energy 25s ━━━━━━━────  cave 1  ж 0  exit →"),
+    (40, " energy 25s ━━━━━──  cave 1  ж 0  exit →"),
+  )
+  var player = Player {}
+  player.press("\r")
+  player.session.resize((columns, 24))
+  expect player.status() == status
+}

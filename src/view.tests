@@ -1,4 +1,5 @@
 import extra/tui { Frame }
+import ./geometry { Point }
 import ./player { Player, cave_2_notice, escape_notice, player_leaving, player_near_owl, question }
 import ./sound { Call }
 
@@ -46,6 +47,23 @@ test "P stops the clock" {
   player.press("p")
   player.wait(60)
   expect not player.sees("Paused") and player.sees("energy 23s")
+}
+
+test "P does nothing before the first move or call, and Enter ends a later pause" {
+  var player = Player {}
+  player.press("\r")
+  opening = player.frame().runs()
+  player.press("p")
+  expect player.frame().runs() == opening and player.sees("Cave 1. Press Space")
+  player.press("c")
+  player.wait(5)
+  before = player.game()
+  player.press("p")
+  expect player.sees("Paused")
+  player.press("\r")
+  expect not player.sees("Paused") and player.game() == before
+  player.wait(3)
+  expect player.game().bat.energy == before.bat.energy - 3
 }
 
 test "a starved bat is told so, and only Enter starts over" {
@@ -102,6 +120,30 @@ test "a second cry doesn't show a moth where the first one did" {
     expect (player.frame().text().lines()[21].char_list().get(44) == some('ж')) == (cry == 1)
     player.wait(105)
   }
+}
+
+// Starting over.
+
+test "after starting over with a seed, the same keys scatter the moths to the same places" {
+  var player = Player {}, screens = List<Text>()
+  for _ in 0..2 {
+    player.press("\r ")
+    while player.app.is_running() { player.app.tick() }
+    screens.push(player.frame().text())
+  }
+
+  expect screens[0].lines()[20].char_list()[47] == 'ж' and screens[1] == screens[0]
+}
+
+test "starting over on a larger terminal gives the cave 1 that a fresh start there does" {
+  var player = Player {}, fresh = Player {}
+  player.press("\r")
+  player.starve()
+  player.session.resize((100, 30))
+  player.press("\r")
+  fresh.session.resize((100, 30))
+  fresh.press("\r")
+  expect player.game() == fresh.game() and player.game().exit == Point { x: 96, y: 9 }
 }
 
 // Energy from cave to cave.
