@@ -5,6 +5,10 @@ import extra/tui { Frame, Style }
 import ./echo { Echo, Thing }
 import ./game { Game }
 import ./geometry { Direction, Point, cells_between }
+import ./looks {
+  Light, bat_light, black, brighter, click_light, cry_light, exit_light, exit_mark, flash_light,
+  hurt_light, idle_owl_light, moth_light, moth_mark, owl_mark, ring_mark, rock_light, wing_light,
+}
 import ./sound { has_arrived }
 
 // A terminal with few colors can't tell a faint ring from rock by shade, so there it gets dots.
@@ -15,51 +19,8 @@ table shading_for(palette: ColorSupport) -> Shading {
   :ansi16 or :no_color or :plain => :coarse
 }
 
-pub data Light { red: u8, green: u8, blue: u8 }
-
-pub const black = Light { red: 0, green: 0, blue: 0 }
-pub const moth_light = Light { red: 255, green: 215, blue: 90 }
-pub const exit_light = Light { red: 90, green: 255, blue: 140 }
-pub const bat_light = Light { red: 255, green: 190, blue: 235 }
-pub const hurt_light = Light { red: 255, green: 70, blue: 60 }
-pub const wing_light = Light { red: 200, green: 110, blue: 220 }
-const idle_owl_light = Light { red: 190, green: 190, blue: 190 }
-const flash_light = Light { red: 235, green: 250, blue: 255 }
-const rock_light = Light { red: 95, green: 160, blue: 215 }
-const cry_light = Light { red: 50, green: 80, blue: 200 }
-const click_light = Light { red: 10, green: 125, blue: 135 }
-
 // Of the 256 colors, the darkest red has this much.
 const darkest_red = 95
-
-pub const moth_mark = "ж"
-pub const owl_mark = "Ö"
-const exit_mark = "▒"
-const ring_mark = "·"
-
-// The light that's `percent` of the way from this one to `other`.
-fn Light.toward(self, other: Light, percent: Int) -> Light {
-  Light {
-    red: u8(@red + (Int(other.red) - @red) * percent / 100),
-    green: u8(@green + (Int(other.green) - @green) * percent / 100),
-    blue: u8(@blue + (Int(other.blue) - @blue) * percent / 100),
-  }
-}
-
-pub fn Light.dimmed(self, percent: Int) -> Light { black.toward(self, percent) }
-
-// Where two cells have to share a color, they get this one. The dimmer may look black.
-fn brighter(a: Light, b: Light) -> Light {
-  if Int(a.red) + a.green + a.blue >= Int(b.red) + b.green + b.blue { a } else { b }
-}
-
-// The background is set too, so that the cave is black on a light terminal.
-pub fn Light.style(self, background: Light = black) -> Style {
-  Style {
-    color: :rgb(@red, @green, @blue),
-    background: :rgb(background.red, background.green, background.blue),
-  }
-}
 
 // What one character shows. A mark takes the place of both its cells.
 type Tile { upper: Light = black, lower: Light = black, mark: (Text, Light)? = none }
@@ -110,7 +71,7 @@ pub fn draw(edit frame: Frame, game: Game, palette: ColorSupport) {
   }
 
   picture = Picture.of(game, corner, shading_for(palette))
-  blacken(edit frame)
+  looks.blacken(edit frame)
   for (column, row), tile in picture.tiles { tile.put(edit frame, column, row, palette) }
 }
 
@@ -185,11 +146,6 @@ spec fn has_ring_in(at: Point, game: Game) -> Bool {
 
 spec fn is_near(a: Point, b: Point, cells: Int) -> Bool {
   (a.x - b.x).abs() <= cells and (a.y - b.y).abs() <= cells
-}
-
-pub fn blacken(edit frame: Frame) {
-  blank = " ".repeat(frame.columns)
-  for row in 0..frame.rows { frame.put(0, row, blank, black.style()) }
 }
 
 // Along one axis, centers a cave that fits the screen, and scrolls one that doesn't with the bat.
