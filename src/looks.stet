@@ -16,10 +16,14 @@ pub const rock_light = Light { red: 95, green: 160, blue: 215 }
 pub const cry_light = Light { red: 50, green: 80, blue: 200 }
 pub const click_light = Light { red: 10, green: 125, blue: 135 }
 
-pub const moth_mark = "ж"
-pub const owl_mark = "Ö"
-pub const exit_mark = "▒"
-pub const ring_mark = "·"
+// A mark fills a whole character. The two owls differ only in their style.
+pub table Mark | symbol: Str {
+  ring         | "·"
+  exit         | "▒"
+  moth         | "ж"
+  idle_owl     | "Ö"
+  hunting_owl  | "Ö"
+}
 
 // The light that's `percent` of the way from this one to `other`.
 pub fn Light.toward(self, other: Light, percent: Int) -> Light {

@@ -6,8 +6,8 @@ import ./echo { Echo, Thing }
 import ./game { Game }
 import ./geometry { Direction, Point, cells_between }
 import ./looks {
-  Light, bat_light, black, brighter, click_light, cry_light, exit_light, exit_mark, flash_light,
-  hurt_light, idle_owl_light, moth_light, moth_mark, owl_mark, ring_mark, rock_light, wing_light,
+  Light, Mark, bat_light, black, brighter, click_light, cry_light, exit_light, flash_light,
+  hurt_light, idle_owl_light, moth_light, rock_light, wing_light,
 }
 import ./sound { has_arrived }
 
@@ -19,11 +19,8 @@ table shading_for(palette: ColorSupport) -> Shading {
   :ansi16 or :no_color or :plain => :coarse
 }
 
-// Of the 256 colors, the darkest red has this much.
-const darkest_red = 95
-
 // What one character shows. A mark takes the place of both its cells.
-type Tile { upper: Light = black, lower: Light = black, mark: (Text, Light)? = none }
+type Tile { upper: Light = black, lower: Light = black, mark: (Mark, Light)? = none }
 
 // Only the characters that are lit, by column and row. `corner` is the cave's cell at the top left.
 type Picture { corner: Point, tiles: Map<(Int, Int), Tile> = Map() }
@@ -51,16 +48,19 @@ fn Picture.paint(edit self, at: Point, light: Light) {
   tile.mark = none
 }
 
-fn Picture.mark(edit self, at: Point, mark: Str, light: Light) {
+// A mark covers whatever its character had, except that an idle owl never covers a hunting one.
+fn Picture.mark(edit self, at: Point, mark: Mark, light: Light) {
   claim every game: Game {
     if shows_no_more(old self, game) and may_be_marked(at, mark, game) { shows_no_more(self, game) }
   }
 
   edit tile = @tiles.get_or_insert(@place_of(at), Tile {})
-  if tile.mark is some((earlier, rival)) and earlier == mark {
-    tile = Tile { mark: (mark, brighter(light, rival)) }
-  } else {
-    tile = Tile { mark: (mark, light) }
+  match tile.mark {
+    some((:hunting_owl, _)) if mark is :idle_owl => {}
+    some((earlier, rival)) if earlier == mark => tile = Tile {
+      mark: (mark, brighter(light, rival)),
+    }
+    else => tile = Tile { mark: (mark, light) }
   }
 }
 
@@ -128,12 +128,14 @@ spec fn may_be_lit(at: Point, game: Game) -> Bool {
     or any crumbs in game.crumbs { is_near(at, crumbs.at, 3) }
 }
 
-spec fn may_be_marked(at: Point, mark: Str, game: Game) -> Bool {
-  (mark == moth_mark and has_echo_of(:moth, at, game))
-    or (mark == owl_mark
-      and (has_echo_of(:idle_owl, at, game) or has_echo_of(:hunting_owl, at, game)))
-    or (mark == exit_mark and has_echo_of(:exit, at, game))
-    or (mark == ring_mark and has_ring_in(at, game))
+spec fn may_be_marked(at: Point, mark: Mark, game: Game) -> Bool {
+  match mark {
+    :ring => has_ring_in(at, game)
+    :exit => has_echo_of(:exit, at, game)
+    :moth => has_echo_of(:moth, at, game)
+    :idle_owl => has_echo_of(:idle_owl, at, game)
+    :hunting_owl => has_echo_of(:hunting_owl, at, game)
+  }
 }
 
 spec fn has_echo_of(thing: Thing, at: Point, game: Game) -> Bool {
@@ -158,33 +160,36 @@ fn first_shown(cave_size: Size, screen_size: Size, bat: Int) -> Int {
 }
 
 fn Tile.put(self, edit frame: Frame, column: Int, row: Int, palette: ColorSupport) {
-  shading = shading_for(palette)
   if @mark is some((mark, light)) {
-    style = Style {
-      ..light.style(if shading is :smooth { light.dimmed(22) } else { black }),
-      bold: true,
-    }
-
-    is_hunter = mark == owl_mark and light.red > light.green
-    frame.put(column, row, mark, if is_hunter { as_warning(style, light, palette) } else { style })
+    frame.put(column, row, mark.symbol, style_of(mark, light, palette))
   } else if @upper == black {
     frame.put(column, row, "▄", @lower.style())
-  } else if @lower == black or shading is :smooth {
+  } else if @lower == black or shading_for(palette) is :smooth {
     frame.put(column, row, "▀", @upper.style(@lower))
   } else {
     frame.put(column, row, "█", brighter(@upper, @lower).style())
   }
 }
 
+// A hunting owl never looks like an idle one. It's red, or in reverse video if there's no color.
+fn style_of(mark: Mark, light: Light, palette: ColorSupport) -> Style {
+  is_hunter = mark is :hunting_owl
+  color = if is_hunter { nearest_red(light, palette) } else { light }
+  glow = if shading_for(palette) is :smooth { light.dimmed(22) } else { black }
+  Style { ..color.style(glow), bold: true, reverse: is_hunter and palette is :no_color | :plain }
+}
+
+// Of the 256 colors, the darkest red has this much.
+const darkest_red = 95
+
 // A terminal shows the nearest color that it has, and for a fading red that can be brown, or the
-// gray of a harmless owl. So this keeps to reds that it has, or else uses reverse video.
-fn as_warning(style: Style, light: Light, palette: ColorSupport) -> Style {
+// gray of an idle owl. So this keeps to the reds that it has.
+fn nearest_red(light: Light, palette: ColorSupport) -> Light {
   red = max(light.red, darkest_red)
   match palette {
-    :true_color => style
-    :ansi256 => Style { ..style, color: :rgb(red, light.green, light.green) }
-    :ansi16 => Style { ..style, color: :rgb(red, light.green, light.blue) }
-    :no_color | :plain => Style { ..style, reverse: true }
+    :ansi256 => Light { red, green: light.green, blue: light.green }
+    :ansi16 => Light { ..light, red }
+    :true_color | :no_color | :plain => light
   }
 }
 
@@ -203,7 +208,7 @@ fn Picture.add_rings(edit self, game: Game, shading: Shading) {
       strength = (100.0 - 70.0 * (behind - 0.8).abs()).to_int_clamped(0, 100)
       match shading {
         :smooth => @paint(at, light.dimmed(strength))
-        :coarse => if strength > 60 { @mark(at, ring_mark, rock_light) }
+        :coarse => if strength > 60 { @mark(at, :ring, rock_light) }
       }
     }
   }
@@ -225,25 +230,27 @@ fn Picture.add_echoes(edit self, game: Game, shading: Shading) {
   }
 
   for at, heard in game.glimmers.echoes {
-    if heard.thing is :moth { @mark(at, moth_mark, glimmer(moth_light, heard)) }
+    if heard.thing is :moth { @mark(at, :moth, glimmer(moth_light, heard)) }
   }
 
   for at, heard in game.glimmers.echoes {
     // The bat's body would cover the mark, which by then would have wiped the cell beside it.
     if not heard.thing.is_owl() or @place_of(at) == @place_of(game.bat.at) { continue }
-    if heard.thing is :hunting_owl {
-      @mark(at, owl_mark, glimmer(hurt_light, heard))
-    } else if game.glimmers.echoes.get(@other_half(at))?.thing != some(:hunting_owl) {
-      @mark(at, owl_mark, glimmer(idle_owl_light, heard))
-    }
+    (mark, light) = owl_look(heard.thing is :hunting_owl)
+    @mark(at, mark, glimmer(light, heard))
   }
+}
+
+table owl_look(is_hunting: Bool) -> (Mark, Light) {
+  true  => (:hunting_owl, hurt_light)
+  false => (:idle_owl, idle_owl_light)
 }
 
 // One cell of the exit, which is a hole with a bright rim.
 fn Picture.add_exit(edit self, at: Point, exit: Point, light: Light, shading: Shading) {
   match shading {
     :smooth => @paint(at, light.dimmed(25 + 15 * at.squared_distance(exit)))
-    :coarse => @mark(at, exit_mark, light)
+    :coarse => @mark(at, :exit, light)
   }
 }
 
@@ -277,17 +284,13 @@ fn Picture.add_whole_cave(edit self, game: Game, shading: Shading) {
     }
   }
 
-  for moth in game.moths { @mark(moth.at, moth_mark, moth_light) }
+  for moth in game.moths { @mark(moth.at, :moth, moth_light) }
 }
 
 fn Picture.add_owls(edit self, game: Game) {
-  hunters = game.owls.filter(owl => owl.is_hunting()).map(owl => @place_of(owl.at))
   for owl in game.owls {
-    @mark(
-      owl.at,
-      owl_mark,
-      if hunters.has(@place_of(owl.at)) { hurt_light } else { idle_owl_light },
-    )
+    (mark, light) = owl_look(owl.is_hunting())
+    @mark(owl.at, mark, light)
   }
 }
 

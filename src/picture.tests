@@ -354,12 +354,12 @@ test "a character that has one color for two cells takes the brighter, in either
   first: Light,
   second: Light,
 ) {
-  mark = each(none, some(moth_mark), some(exit_mark))
+  mark = each(none, some(Mark.moth), some(Mark.exit))
   var picture = Picture { corner: Point { x: 0, y: 0 } }, frame = Frame.new((1, 1))
   half = each(0, 1)
   for (y, light) in [(half, first), (1 - half, second)] {
     at = Point { x: 0, y }
-    if mark is some(text) { picture.mark(at, text, light) } else { picture.paint(at, light) }
+    if mark is some(kind) { picture.mark(at, kind, light) } else { picture.paint(at, light) }
   }
 
   picture.tiles[(0, 0)].put(edit frame, 0, 0, :ansi16)
@@ -456,7 +456,7 @@ fn owl_styles(edit game: Game, at: Point, palette: ColorSupport) -> List<Style> 
     var pane = tui.Pane.new(80, 16, 0)
     draw(edit frame, game, palette)
     _ = pane.push(display.draw(frame).bytes)
-    owl = pane.row(at.y / 2).first_where(run => run.text == owl_mark) else panic("it isn't shown")
+    owl = pane.row(at.y / 2).first_where(run => run.text == "Ö") else panic("it isn't shown")
     styles.push(owl.style)
     run(edit game, 1)
   }

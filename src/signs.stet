@@ -5,7 +5,7 @@ import ./app { App }
 import ./bat { Energy }
 import ./game { Game, ticks_per_second }
 import ./geometry { Point }
-import ./looks { Light, bat_light, exit_light, hurt_light, moth_light, wing_light }
+import ./looks { Light, Mark, bat_light, exit_light, hurt_light, moth_light, wing_light }
 
 const text_light = Light { red: 200, green: 200, blue: 200 }
 const hint_light = Light { red: 130, green: 130, blue: 130 }
@@ -27,7 +27,7 @@ pub fn draw_status(edit frame: Frame, app: App) {
 
   // On a narrow screen, the gauge shrinks and then the score goes, so that the rest stays in view.
   room = frame.columns - "{energy_text}{cave_text}{exit_text}{warning}".char_count()
-  var score = "  {looks.moth_mark} {app.moths_eaten()}"
+  var score = "  {Mark.moth.symbol} {app.moths_eaten()}"
   if room - score.char_count() < min_gauge_width { score = "" }
   width = (room - score.char_count()).clamp(0, gauge_width)
   filled = (energy * width).ceil_div(bat.full_energy)
@@ -125,9 +125,9 @@ fn instruction_rows(columns: Size) -> List<Text> {
 }
 
 const hints: List<(Text, Light)> = [
-  ("Eat moths {looks.moth_mark} to keep flying, and keep off the rock.", moth_light),
+  ("Eat moths {Mark.moth.symbol} to keep flying, and keep off the rock.", moth_light),
   ("Your energy carries over to the next cave.", moth_light),
-  ("Owls {looks.owl_mark} hunt by your clicks. A cry dazes them.", hurt_light),
+  ("Owls {Mark.hunting_owl.symbol} hunt by your clicks. A cry dazes them.", hurt_light),
   ("Find the green exit. The arrow points toward it.", exit_light),
 ]
 
