@@ -26,8 +26,40 @@ pub type Glimmers { pub readonly echoes: Map<Point, Echo> = Map() }
 
 pub fn Glimmers.new() -> Glimmers { Glimmers {} }
 
+// Notes what's in each cell that any of the rings is touching.
+pub fn Glimmers.record_all(
+  edit self,
+  rings: [Ring],
+  cave: Cave,
+  moths: [Moth],
+  owls: [Owl],
+  exit: Point,
+) {
+  claim every at: Point {
+    if rings.any(ring => is_touching(ring, cave, at)) {
+      is_true_now(@echoes.get(at), cave, moths, owls, exit, at)
+    } else {
+      @echoes.get(at) == (old @echoes).get(at)
+    }
+  }
+
+  claim if are_possible(old self, cave, exit) { are_possible(self, cave, exit) }
+
+  for done, ring in rings {
+    invariant every at: Point {
+      if rings[..done].any(earlier => is_touching(earlier, cave, at)) {
+        is_true_now(@echoes.get(at), cave, moths, owls, exit, at)
+      } else {
+        @echoes.get(at) == (old @echoes).get(at)
+      }
+    }
+
+    @record(ring, cave, moths, owls, exit)
+  }
+}
+
 // Notes what's in each cell that the ring is touching. Where that's empty air, any older echo goes.
-pub fn Glimmers.record(edit self, ring: Ring, cave: Cave, moths: [Moth], owls: [Owl], exit: Point) {
+fn Glimmers.record(edit self, ring: Ring, cave: Cave, moths: [Moth], owls: [Owl], exit: Point) {
   claim every at: Point {
     if is_touching(ring, cave, at) {
       is_true_now(@echoes.get(at), cave, moths, owls, exit, at)
@@ -91,8 +123,12 @@ pub spec fn is_true_now(
   }
 }
 
+pub spec fn are_possible(glimmers: Glimmers, cave: Cave, exit: Point) -> Bool {
+  every at, heard in glimmers.echoes { could_be_at(heard.thing, cave, exit, at) }
+}
+
 // Rock and the exit never move, and moths and owls are always in the air.
-pub spec fn could_be_at(thing: Thing, cave: Cave, exit: Point, at: Point) -> Bool {
+spec fn could_be_at(thing: Thing, cave: Cave, exit: Point, at: Point) -> Bool {
   match thing {
     :rock => not cave.is_open(at)
     :moth | :idle_owl | :hunting_owl => cave.is_open(at)

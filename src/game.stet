@@ -5,12 +5,12 @@ import ./bat {
   has_kept_course, has_turned, is_under_wing,
 }
 import ./cave { Cave }
-import ./echo { Glimmers, could_be_at, has_aged, is_touching, is_true_now, without_moth }
+import ./echo { Glimmers, are_possible, has_aged, is_touching, is_true_now, without_moth }
 import ./geometry { Direction, Point, is_within_a_step }
 import ./level { Level, is_enough }
-import ./moth { Moth, has_carried_on, is_loud_at, may_fly_to }
-import ./owl { Owl, can_strike, has_struck_if_able, has_taken_turn, is_clear_of_rock }
-import ./sound { Call, Ring, have_spread }
+import ./moth { Moth, is_loud_at }
+import ./owl { Owl, are_idle, can_strike, have_stayed_put, have_struck, is_clear_of_rock }
+import ./sound { Call, Ring, has_no_click, have_spread }
 
 // The bat roosts until the player's first move or call, and doesn't get hungry there. It's caught
 // if an owl's strike leaves it no energy.
@@ -77,18 +77,6 @@ pub fn Game.new(level: Level, energy: Energy) -> Game {
 // No click is in the air, and no owl is hunting. That's so in a new cave, and only a click ends it.
 pub spec fn is_unheard(game: Game) -> Bool { has_no_click(game.rings) and are_idle(game.owls) }
 
-spec fn has_no_click(rings: [Ring]) -> Bool {
-  every ring in rings { ring.call is :cry }
-}
-
-spec fn are_idle(owls: [Owl]) -> Bool {
-  every owl in owls { owl.state is not :hunting(_) }
-}
-
-spec fn have_stayed_put(before: [Owl], after: [Owl]) -> Bool {
-  after.size == before.size and every i in 0..before.size { after[i].at == before[i].at }
-}
-
 pub fn Game.is_over(self) -> Bool { @stage is :escaped | :starved | :caught }
 
 pub fn Game.is_bat_hunted(self) -> Bool { not @is_over() and @owls.any(owl => owl.is_hunting()) }
@@ -136,7 +124,7 @@ pub fn Game.tick(edit self, edit rng: Rng) {
   // Only time, crashes and those strikes tire the bat, and each moth feeds it.
   claim if old @stage is :flying {
     any moved: List<Owl> {
-      have_hunted(old @owls, moved, @cave, @rings)
+      owl.have_taken_turns(old @owls, moved, @cave, @rings)
         and has_met_owls(self, moved, unstruck_energy(old self, self))
     }
   }
@@ -171,7 +159,7 @@ pub fn Game.tick(edit self, edit rng: Rng) {
   // Only a meal leaves crumbs.
   claim if old @stage is :flying {
     any moved: List<Moth> {
-      have_taken_turns(old @moths, moved, @cave, @rings)
+      moth.have_taken_turns(old @moths, moved, @cave, @rings)
         and @moths == moved.filter(moth => not is_under_wing(@bat.at, @cave, moth.at))
         and have_lingered(old @glimmers, self, moved)
         and has_crumbs_of_meals(old @crumbs, self, moved)
@@ -200,7 +188,7 @@ pub fn Game.tick(edit self, edit rng: Rng) {
 
   sound.spread(edit @rings)
   prove if has_no_click(old @rings) { has_no_click(@rings) }
-  move_moths(edit @moths, @cave, @rings, edit rng)
+  moth.take_turns(edit @moths, @cave, @rings, edit rng)
   prove every moth in old @moths {
     if moth.mood is :resting and not @rings.any(ring => is_loud_at(ring, @cave, moth.at)) {
       @moths.has(moth)
@@ -208,32 +196,16 @@ pub fn Game.tick(edit self, edit rng: Rng) {
   }
 
   @feed()
-  move_owls(edit @owls, @cave, @rings)
+  owl.take_turns(edit @owls, @cave, @rings)
   has_escaped = echo.is_in_exit(@bat.at, @exit)
-  is_struck = not has_escaped and strike(edit @owls, edit @bat, @cave)
-  record_echoes(edit @glimmers, @rings, @cave, @moths, @owls, @exit)
+  is_struck = not has_escaped and owl.strike(edit @owls, edit @bat, @cave)
+  @glimmers.record_all(@rings, @cave, @moths, @owls, @exit)
 
   if has_escaped {
     @stage = :escaped
   } else if @bat.energy == 0 {
     @stage = if is_struck { :caught } else { :starved }
   }
-}
-
-fn move_owls(edit owls: [Owl], cave: Cave, rings: [Ring]) {
-  proved require every owl in owls { is_clear_of_rock(owl, cave) }
-  claim every owl in owls { is_clear_of_rock(owl, cave) }
-  claim have_hunted(old owls, owls, cave, rings)
-  claim if has_no_click(rings) and are_idle(old owls) {
-    are_idle(owls) and have_stayed_put(old owls, owls)
-  }
-
-  for edit owl in owls { owl.tick(cave, rings) }
-}
-
-spec fn have_hunted(before: [Owl], after: [Owl], cave: Cave, rings: [Ring]) -> Bool {
-  after.size == before.size
-    and every i in 0..before.size { has_taken_turn(before[i], after[i], cave, rings) }
 }
 
 spec fn unstruck_energy(before: Game, after: Game) -> Int {
@@ -250,93 +222,6 @@ spec fn has_met_owls(game: Game, owls: [Owl], energy: Int) -> Bool {
   have_struck(owls, game.owls, game.cave, game.bat.at)
     and game.bat.energy == energy_after_strikes(energy, strikes)
     and (game.stage is :caught) == (strikes > 0 and game.bat.energy == 0)
-}
-
-spec fn have_struck(before: [Owl], after: [Owl], cave: Cave, prey: Point) -> Bool {
-  after.size == before.size
-    and every i in 0..before.size { has_struck_if_able(before[i], after[i], cave, prey) }
-}
-
-// Each owl that can strike does so. Returns whether any did.
-fn strike(edit owls: [Owl], edit prey: Bat, cave: Cave) -> Bool {
-  spec strikes = (old owls).count(owl => can_strike(owl, cave, old prey.at))
-  claim result == (strikes > 0) and prey.energy == energy_after_strikes(old prey.energy, strikes)
-  claim have_struck(old owls, owls, cave, prey.at)
-  claim if are_idle(old owls) { strikes == 0 and owls == old owls }
-  claim prey.at == old prey.at and prey.heading == old prey.heading
-  claim prey.ticks_in_cell == old prey.ticks_in_cell
-
-  var is_struck = false
-  for done, edit owl in owls {
-    invariant is_struck == ((old owls)[..done].count(other => can_strike(other, cave, prey.at)) > 0)
-
-    if owl.try_strike(cave, prey.at) {
-      prey.take_strike()
-      is_struck = true
-    }
-  }
-
-  is_struck
-}
-
-fn move_moths(edit moths: [Moth], cave: Cave, rings: [Ring], edit rng: Rng) {
-  claim have_taken_turns(old moths, moths, cave, rings)
-
-  for edit moth in moths {
-    moth.fly(cave, rings, edit rng)
-    moth.listen(cave, rings)
-  }
-}
-
-// The two lists have the same moths in the same order, before and after a tick.
-spec fn have_taken_turns(before: [Moth], after: [Moth], cave: Cave, rings: [Ring]) -> Bool {
-  after.size == before.size and every i in 0..before.size {
-    may_fly_to(before[i], after[i].at, cave, rings) and has_heeded(before[i], after[i], cave, rings)
-  }
-}
-
-// A moth flees from where a ring last frightened it, and only settles once it has got away.
-spec fn has_heeded(before: Moth, after: Moth, cave: Cave, rings: [Ring]) -> Bool {
-  if rings.any(ring => is_loud_at(ring, cave, after.at)) {
-    after.mood is :fleeing(flight) and flight.spot == after.at
-  } else {
-    has_carried_on(before, after, cave)
-  }
-}
-
-fn record_echoes(
-  edit glimmers: Glimmers,
-  rings: [Ring],
-  cave: Cave,
-  moths: [Moth],
-  owls: [Owl],
-  exit: Point,
-) {
-  claim every at: Point {
-    if rings.any(ring => is_touching(ring, cave, at)) {
-      is_true_now(glimmers.echoes.get(at), cave, moths, owls, exit, at)
-    } else {
-      glimmers.echoes.get(at) == (old glimmers).echoes.get(at)
-    }
-  }
-
-  claim if are_possible(old glimmers, cave, exit) { are_possible(glimmers, cave, exit) }
-
-  for done, ring in rings {
-    invariant every at: Point {
-      if rings[..done].any(earlier => is_touching(earlier, cave, at)) {
-        is_true_now(glimmers.echoes.get(at), cave, moths, owls, exit, at)
-      } else {
-        glimmers.echoes.get(at) == (old glimmers).echoes.get(at)
-      }
-    }
-
-    glimmers.record(ring, cave, moths, owls, exit)
-  }
-}
-
-spec fn are_possible(glimmers: Glimmers, cave: Cave, exit: Point) -> Bool {
-  every at, heard in glimmers.echoes { could_be_at(heard.thing, cave, exit, at) }
 }
 
 // `moths` includes those that were eaten on this tick.

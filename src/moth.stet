@@ -25,8 +25,35 @@ pub type Moth { pub readonly at: Point, pub readonly mood: Mood = :resting }
 
 pub fn Moth.new(at: Point) -> Moth { Moth { at } }
 
+// Each moth moves on by one tick, and then heeds the rings that are reaching it.
+pub fn take_turns(edit moths: [Moth], cave: Cave, rings: [Ring], edit rng: Rng) {
+  claim have_taken_turns(old moths, moths, cave, rings)
+
+  for edit moth in moths {
+    moth.fly(cave, rings, edit rng)
+    moth.listen(cave, rings)
+  }
+}
+
+// The two lists have the same moths in the same order, before and after a tick.
+pub spec fn have_taken_turns(before: [Moth], after: [Moth], cave: Cave, rings: [Ring]) -> Bool {
+  after.size == before.size
+    and every i in 0..before.size { has_taken_turn(before[i], after[i], cave, rings) }
+}
+
+// A moth flees from where a ring last frightened it, and only settles once it has got away. So a
+// resting moth that no ring frightens stays put.
+spec fn has_taken_turn(before: Moth, after: Moth, cave: Cave, rings: [Ring]) -> Bool {
+  if not may_fly_to(before, after.at, cave, rings) { return false }
+  if rings.any(ring => is_loud_at(ring, cave, after.at)) {
+    after.mood is :fleeing(flight) and flight.spot == after.at
+  } else {
+    has_carried_on(before, after, cave)
+  }
+}
+
 // Takes fright at any ring that's reaching it loudly enough.
-pub fn Moth.listen(edit self, cave: Cave, rings: [Ring]) {
+fn Moth.listen(edit self, cave: Cave, rings: [Ring]) {
   claim @at == old @at
   claim if rings.any(ring => is_loud_at(ring, cave, @at)) {
     @mood is :fleeing(flight) and flight.spot == @at
@@ -48,7 +75,7 @@ pub spec fn is_loud_at(ring: Ring, cave: Cave, at: Point) -> Bool {
 }
 
 // Moves on by one tick. A moth only goes where a bat has room to follow it.
-pub fn Moth.fly(edit self, cave: Cave, rings: [Ring], edit rng: Rng) {
+fn Moth.fly(edit self, cave: Cave, rings: [Ring], edit rng: Rng) {
   claim may_fly_to(old self, @at, cave, rings)
   claim has_carried_on(old self, self, cave)
 
@@ -69,14 +96,14 @@ pub fn Moth.fly(edit self, cave: Cave, rings: [Ring], edit rng: Rng) {
 
 // A moth only leaves its cell for a roomy one beside it, while it's fleeing, and no ring is passing
 // or has only just passed.
-pub spec fn may_fly_to(moth: Moth, to: Point, cave: Cave, rings: [Ring]) -> Bool {
+spec fn may_fly_to(moth: Moth, to: Point, cave: Cave, rings: [Ring]) -> Bool {
   if to == moth.at { return true }
   moth.mood is :fleeing(_) and has_air_around(cave, to) and heeds_rings(moth.at, to, cave, rings)
 }
 
 // A resting moth stays as it is. A fleeing one remembers where it was frightened, and doesn't
 // settle until it has got away from there.
-pub spec fn has_carried_on(before: Moth, after: Moth, cave: Cave) -> Bool {
+spec fn has_carried_on(before: Moth, after: Moth, cave: Cave) -> Bool {
   :fleeing(flight) = before.mood else return after == before
   match after.mood {
     :fleeing(later) => later.spot == flight.spot

@@ -1,9 +1,9 @@
 // An owl sleeps until it hears a click, and then flies to where that came from. It's told where the
 // bat is only to see whether it's near enough to strike.
-import ./bat
+import ./bat { Bat, energy_after_strikes }
 import ./cave { Cave, is_unobstructed, line_meets, next_on_line }
 import ./geometry { Point, is_a_step_nearer, is_no_farther }
-import ./sound { Call, Ring, has_arrived, heeds_rings }
+import ./sound { Call, Ring, has_arrived, has_no_click, heeds_rings }
 
 const wait_ticks = 24
 const daze_ticks = 120
@@ -29,8 +29,33 @@ pub spec fn is_clear_of_rock(owl: Owl, cave: Cave) -> Bool {
     and line_meets(hunt.goal, hunt.from, owl.at)
 }
 
+pub fn take_turns(edit owls: [Owl], cave: Cave, rings: [Ring]) {
+  proved require every owl in owls { is_clear_of_rock(owl, cave) }
+  claim every owl in owls { is_clear_of_rock(owl, cave) }
+  claim have_taken_turns(old owls, owls, cave, rings)
+  claim if has_no_click(rings) and are_idle(old owls) {
+    are_idle(owls) and have_stayed_put(old owls, owls)
+  }
+
+  for edit owl in owls { owl.tick(cave, rings) }
+}
+
+// The two lists have the same owls in the same order, before and after a tick.
+pub spec fn have_taken_turns(before: [Owl], after: [Owl], cave: Cave, rings: [Ring]) -> Bool {
+  after.size == before.size
+    and every i in 0..before.size { has_taken_turn(before[i], after[i], cave, rings) }
+}
+
+pub spec fn are_idle(owls: [Owl]) -> Bool {
+  every owl in owls { owl.state is not :hunting(_) }
+}
+
+pub spec fn have_stayed_put(before: [Owl], after: [Owl]) -> Bool {
+  after.size == before.size and every i in 0..before.size { after[i].at == before[i].at }
+}
+
 // Moves on by one tick, and then heeds the rings that are reaching it.
-pub fn Owl.tick(edit self, cave: Cave, rings: [Ring]) {
+fn Owl.tick(edit self, cave: Cave, rings: [Ring]) {
   claim has_taken_turn(old self, self, cave, rings)
   claim if is_clear_of_rock(old self, cave) { is_clear_of_rock(self, cave) }
 
@@ -40,7 +65,7 @@ pub fn Owl.tick(edit self, cave: Cave, rings: [Ring]) {
 
 // A cry dazes any owl, and a click sets one hunting unless it's dazed. Nothing else gives it a
 // goal.
-pub spec fn has_taken_turn(before: Owl, after: Owl, cave: Cave, rings: [Ring]) -> Bool {
+spec fn has_taken_turn(before: Owl, after: Owl, cave: Cave, rings: [Ring]) -> Bool {
   if not may_fly_to(before, after.at, cave, rings) { return false }
   if hears(:cry, rings, cave, after.at) { return after.state is :dazed(120) }
   is_dazed = before.state is :dazed(ticks_left) and ticks_left > 1
@@ -146,8 +171,35 @@ fn last_heard(call: Call, rings: [Ring], cave: Cave, at: Point) -> Point? {
   rings.last_where(ring => ring.call == call and ring.reaches(cave, at))?.origin
 }
 
+// Each owl that can strike does so. Returns whether any did.
+pub fn strike(edit owls: [Owl], edit prey: Bat, cave: Cave) -> Bool {
+  spec strikes = (old owls).count(owl => can_strike(owl, cave, old prey.at))
+  claim result == (strikes > 0) and prey.energy == energy_after_strikes(old prey.energy, strikes)
+  claim have_struck(old owls, owls, cave, prey.at)
+  claim if are_idle(old owls) { strikes == 0 and owls == old owls }
+  claim prey.at == old prey.at and prey.heading == old prey.heading
+  claim prey.ticks_in_cell == old prey.ticks_in_cell
+
+  var is_struck = false
+  for done, edit owl in owls {
+    invariant is_struck == ((old owls)[..done].count(other => can_strike(other, cave, prey.at)) > 0)
+
+    if owl.try_strike(cave, prey.at) {
+      prey.take_strike()
+      is_struck = true
+    }
+  }
+
+  is_struck
+}
+
+pub spec fn have_struck(before: [Owl], after: [Owl], cave: Cave, prey: Point) -> Bool {
+  after.size == before.size
+    and every i in 0..before.size { has_struck_if_able(before[i], after[i], cave, prey) }
+}
+
 // Returns whether it struck a bat that's at `prey`.
-pub fn Owl.try_strike(edit self, cave: Cave, prey: Point) -> Bool {
+fn Owl.try_strike(edit self, cave: Cave, prey: Point) -> Bool {
   claim result == can_strike(old self, cave, prey)
   claim has_struck_if_able(old self, self, cave, prey)
 
@@ -165,7 +217,7 @@ pub spec fn can_strike(owl: Owl, cave: Cave, prey: Point) -> Bool {
     and is_unobstructed(cave, owl.at, prey)
 }
 
-pub spec fn has_struck_if_able(before: Owl, after: Owl, cave: Cave, prey: Point) -> Bool {
+spec fn has_struck_if_able(before: Owl, after: Owl, cave: Cave, prey: Point) -> Bool {
   if not can_strike(before, cave, prey) { return after == before }
   after.at == before.at and after.state is :dazed(120)
 }

@@ -39,6 +39,10 @@ pub spec fn has_grown(before: Ring, after: Ring) -> Bool {
   after.call == before.call and after.origin == before.origin and after.radius == before.radius + 1
 }
 
+pub spec fn has_no_click(rings: [Ring]) -> Bool {
+  every ring in rings { ring.call is :cry }
+}
+
 // Nothing that moves by a cell in a tick can get from outside a ring to inside it unnoticed.
 pub proof fn nothing_slips_through(before: Ring, after: Ring, from: Point, to: Point) {
   require has_grown(before, after), is_within_a_step(from, to)
