@@ -8,7 +8,7 @@ import ./cave { Cave }
 import ./echo { Glimmers, are_possible, has_aged, is_touching, is_true_now, without_moth }
 import ./geometry { Direction, Point, is_within_a_step }
 import ./level { Level, is_enough }
-import ./moth { Moth, is_loud_at }
+import ./moth { Moth }
 import ./owl { Owl, are_idle, can_strike, have_stayed_put, have_struck, is_clear_of_rock }
 import ./sound { Call, Ring, has_no_click, have_spread }
 
@@ -74,9 +74,6 @@ pub fn Game.new(level: Level, energy: Energy) -> Game {
   }
 }
 
-// No click is in the air, and no owl is hunting. That's so in a new cave, and only a click ends it.
-pub spec fn is_unheard(game: Game) -> Bool { has_no_click(game.rings) and are_idle(game.owls) }
-
 pub fn Game.is_over(self) -> Bool { @stage is :escaped | :starved | :caught }
 
 pub fn Game.is_bat_hunted(self) -> Bool { not @is_over() and @owls.any(owl => owl.is_hunting()) }
@@ -112,70 +109,27 @@ pub fn Game.call(edit self, call: Call) {
 // ends.
 pub fn Game.tick(edit self, edit rng: Rng) {
   // Before a flight and after it, nothing happens.
-  claim if old @stage is not :flying { identical(self, Game { ..old self, ticks: @ticks }) }
+  spec was_flying = old @stage is :flying
+  claim if not was_flying { identical(self, Game { ..old self, ticks: @ticks }) }
+
+  // In flight, each step follows its rule, in the order of the code.
+  claim if was_flying { has_kept_course(old @bat, @bat, @cave) }
+  claim if was_flying { have_spread(old @rings, @rings) }
+  claim if was_flying { have_moths_played(old self, self) }
+  claim if was_flying { have_owls_played(old self, self) }
+  claim if was_flying { are_new_echoes_true(self) }
+  claim if was_flying { is_at_right_stage(self) }
 
   // The bat flies no more than a cell, so it can't get through a wall.
   claim is_within_a_step(old @bat.at, @bat.at)
 
-  // The bat flies as it was steered.
-  claim if old @stage is :flying { has_kept_course(old @bat, @bat, @cave) }
-
-  // Each owl takes its own turn. Then those that can strike do so, unless the bat is at the exit.
-  // Only time, crashes and those strikes tire the bat, and each moth feeds it.
-  claim if old @stage is :flying {
-    any moved: List<Owl> {
-      owl.have_taken_turns(old @owls, moved, @cave, @rings)
-        and has_met_owls(self, moved, unstruck_energy(old self, self))
-    }
-  }
-
-  // Until the bat clicks, no owl moves or harms it.
-  claim if is_unheard(old self) { is_unheard(self) and have_stayed_put(old @owls, @owls) }
-  claim if old @stage is :flying and is_unheard(old self) {
-    @stage is not :caught and @bat.energy == unstruck_energy(old self, self)
-  }
-
-  // The flight ends at the exit, or else when the energy has run out, and at no other time.
-  claim if old @stage is :flying {
-    if echo.is_in_exit(@bat.at, @exit) {
-      @stage is :escaped
-    } else {
-      if @bat.energy == 0 { @stage is :starved | :caught } else { @stage is :flying }
-    }
-  }
-
-  // Each ring grows by a cell around the place of its call, until it has gone as far as it carries.
-  claim if old @stage is :flying { have_spread(old @rings, @rings) }
-
-  // A resting moth that no ring frightens stays put, unless it's eaten.
-  claim every moth in old @moths {
-    if moth.mood is :resting and not @rings.any(ring => is_loud_at(ring, @cave, moth.at)) {
-      @moths.has(moth) or is_under_wing(@bat.at, @cave, moth.at)
-    }
-  }
-
-  // Each moth takes its own turn. Then those under the bat's wings are eaten, and the rest remain.
-  // Where no ring is touching, an echo stays until it fades, unless a moth is eaten there.
-  // Only a meal leaves crumbs.
-  claim if old @stage is :flying {
-    any moved: List<Moth> {
-      moth.have_taken_turns(old @moths, moved, @cave, @rings)
-        and @moths == moved.filter(moth => not is_under_wing(@bat.at, @cave, moth.at))
-        and have_lingered(old @glimmers, self, moved)
-        and has_crumbs_of_meals(old @crumbs, self, moved)
-    }
-  }
-
   // No moth appears from nowhere, or goes without being counted as eaten.
   claim @moths.size + @moths_eaten == old @moths.size + old @moths_eaten
 
-  // A cell that a ring is touching shows what's there.
-  claim if old @stage is :flying {
-    every at: Point {
-      if @rings.any(ring => is_touching(ring, @cave, at)) {
-        is_true_now(@glimmers.echoes.get(at), @cave, @moths, @owls, @exit, at)
-      }
-    }
+  // Until the bat clicks, no owl moves or harms it.
+  claim if is_unheard(old self) { is_unheard(self) and have_stayed_put(old @owls, @owls) }
+  claim if was_flying and is_unheard(old self) {
+    @stage is not :caught and @bat.energy == unstruck_energy(old self, self)
   }
 
   @ticks += 1
@@ -189,12 +143,6 @@ pub fn Game.tick(edit self, edit rng: Rng) {
   sound.spread(edit @rings)
   prove if has_no_click(old @rings) { has_no_click(@rings) }
   moth.take_turns(edit @moths, @cave, @rings, edit rng)
-  prove every moth in old @moths {
-    if moth.mood is :resting and not @rings.any(ring => is_loud_at(ring, @cave, moth.at)) {
-      @moths.has(moth)
-    }
-  }
-
   @feed()
   owl.take_turns(edit @owls, @cave, @rings)
   has_escaped = echo.is_in_exit(@bat.at, @exit)
@@ -208,22 +156,20 @@ pub fn Game.tick(edit self, edit rng: Rng) {
   }
 }
 
-spec fn unstruck_energy(before: Game, after: Game) -> Int {
-  energy_after_meals(
-    energy_after_tick(before.bat, before.cave),
-    after.moths_eaten - before.moths_eaten,
-  )
+// The moths' part of a tick.
+
+// Each moth takes its own turn. Then those under the bat's wings are eaten, and the rest remain.
+// A meal wipes the moth's echo and leaves crumbs, so the rules for those are here too.
+spec fn have_moths_played(before: Game, after: Game) -> Bool {
+  any moved: List<Moth> {
+    moth.have_taken_turns(before.moths, moved, after.cave, after.rings)
+      and after.moths == moved.filter(moth => not is_under_wing(after.bat.at, after.cave, moth.at))
+      and have_lingered(before.glimmers, after, moved)
+      and has_crumbs_of_meals(before.crumbs, after, moved)
+  }
 }
 
-// `owls` and `energy` are as they were before any strike on this tick.
-spec fn has_met_owls(game: Game, owls: [Owl], energy: Int) -> Bool {
-  if game.stage is :escaped { return game.owls == owls and game.bat.energy == energy }
-  strikes = owls.count(owl => can_strike(owl, game.cave, game.bat.at))
-  have_struck(owls, game.owls, game.cave, game.bat.at)
-    and game.bat.energy == energy_after_strikes(energy, strikes)
-    and (game.stage is :caught) == (strikes > 0 and game.bat.energy == 0)
-}
-
+// Where no ring is touching, an echo stays until it fades, unless a moth is eaten there.
 // `moths` includes those that were eaten on this tick.
 spec fn have_lingered(before: Glimmers, game: Game, moths: [Moth]) -> Bool {
   every at: Point {
@@ -236,6 +182,7 @@ spec fn have_lingered(before: Glimmers, game: Game, moths: [Moth]) -> Bool {
   }
 }
 
+// Only a meal leaves crumbs.
 spec fn has_crumbs_of_meals(before: [Crumbs], game: Game, moths: [Moth]) -> Bool {
   every crumbs in game.crumbs {
     is_eaten_at(crumbs.at, game.bat.at, game.cave, moths)
@@ -282,4 +229,51 @@ fn Game.feed(edit self) {
 
   @moths.retain(moth => not @bat.can_catch(@cave, moth.at))
   prove @moths.size == (old @moths).count(moth => not is_under_wing(@bat.at, @cave, moth.at))
+}
+
+// The owls' part of a tick.
+
+// Each owl takes its own turn. Then those that can strike do so, unless the bat is at the exit.
+// Only time, crashes and those strikes tire the bat, and each moth feeds it.
+spec fn have_owls_played(before: Game, after: Game) -> Bool {
+  any moved: List<Owl> {
+    owl.have_taken_turns(before.owls, moved, after.cave, after.rings)
+      and has_met_owls(after, moved, unstruck_energy(before, after))
+  }
+}
+
+// `owls` and `energy` are as they were before any strike on this tick.
+spec fn has_met_owls(game: Game, owls: [Owl], energy: Int) -> Bool {
+  if game.stage is :escaped { return game.owls == owls and game.bat.energy == energy }
+  strikes = owls.count(owl => can_strike(owl, game.cave, game.bat.at))
+  have_struck(owls, game.owls, game.cave, game.bat.at)
+    and game.bat.energy == energy_after_strikes(energy, strikes)
+    and (game.stage is :caught) == (strikes > 0 and game.bat.energy == 0)
+}
+
+spec fn unstruck_energy(before: Game, after: Game) -> Int {
+  energy_after_meals(
+    energy_after_tick(before.bat, before.cave),
+    after.moths_eaten - before.moths_eaten,
+  )
+}
+
+// No click is in the air, and no owl is hunting. That's so in a new cave, and only a click ends it.
+pub spec fn is_unheard(game: Game) -> Bool { has_no_click(game.rings) and are_idle(game.owls) }
+
+// The end of a tick.
+
+// A cell that a ring is touching shows what's there.
+spec fn are_new_echoes_true(game: Game) -> Bool {
+  every at: Point {
+    if game.rings.any(ring => is_touching(ring, game.cave, at)) {
+      is_true_now(game.glimmers.echoes.get(at), game.cave, game.moths, game.owls, game.exit, at)
+    }
+  }
+}
+
+// The flight ends at the exit, or else when the energy has run out, and at no other time.
+spec fn is_at_right_stage(game: Game) -> Bool {
+  if echo.is_in_exit(game.bat.at, game.exit) { return game.stage is :escaped }
+  if game.bat.energy == 0 { game.stage is :starved | :caught } else { game.stage is :flying }
 }

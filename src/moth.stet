@@ -70,7 +70,7 @@ fn Moth.listen(edit self, cave: Cave, rings: [Ring]) {
   }
 }
 
-pub spec fn is_loud_at(ring: Ring, cave: Cave, at: Point) -> Bool {
+spec fn is_loud_at(ring: Ring, cave: Cave, at: Point) -> Bool {
   has_arrived(ring, cave, at) and is_no_farther(ring.call.scare_reach, at, ring.origin)
 }
 
