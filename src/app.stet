@@ -13,17 +13,25 @@ pub type Command = steer(Direction) | call(Call) | proceed | pause | quit | conf
 // Time stops during a pause, and while the game is asking whether to quit.
 pub type Mode = playing | paused | asking
 
+// A seed that the player gave begins every run. A random one begins only the first, and later runs
+// go on to new caves.
+pub type Seed = given(u64) | random(u64)
+
+// Moths have their own generator, so that a seed gives the same caves however they're played.
+data Generators { caves: Rng, moths: Rng }
+
+fn Generators.new(seed: u64) -> Generators {
+  Generators { caves: random.stream(seed, 0), moths: random.stream(seed, 1) }
+}
+
 pub type App {
   // This is none until the player leaves the title screen.
   pub readonly game: Game? = none,
   pub readonly depth: Depth = 1,
   pub readonly mode: Mode = :playing,
   moths_in_earlier_caves: Size = 0,
-  // Moths have their own generator, so that a seed gives the same caves however they're played.
-  cave_rng: Rng,
-  moth_rng: Rng,
-  // Every run begins from this seed. If it's none, the generators go on to new caves.
-  kept_seed: u64?,
+  seed: Seed,
+  generators: Generators,
 }
   // The question only shows when there's a run to lose.
   claim if @mode is :asking { @is_run_under_way() }
@@ -32,20 +40,18 @@ pub type App {
     if old @mode is :asking { identical(self, App { ..old self, mode: @mode }) }
   }
 
-pub fn App.new(seed: u64, keeps_seed: Bool = true) -> App {
+pub fn App.new(seed: Seed) -> App {
   claim not result.is_run_under_way()
 
-  App {
-    cave_rng: random.stream(seed, 0),
-    moth_rng: random.stream(seed, 1),
-    kept_seed: if keeps_seed { seed } else { none },
+  match seed {
+    :given(number) | :random(number) => App { seed, generators: Generators.new(number) }
   }
 }
 
 pub fn App.moths_eaten(self) -> Int { @moths_in_earlier_caves + (@game?.moths_eaten else 0) }
 
-// Whether time is passing in a cave.
-pub fn App.is_running(self) -> Bool { @game?.stage == some(:flying) and @mode is :playing }
+// Time passes only during a flight, and not in a pause or at the question.
+pub fn App.is_time_passing(self) -> Bool { @game?.stage == some(:flying) and @mode is :playing }
 
 // A run lasts from the first move or call in cave 1 until the bat starves or is caught.
 fn App.is_run_under_way(self) -> Bool {
@@ -128,30 +134,34 @@ pub fn App.obey(edit self, command: Command, width: Size, height: Size) -> Bool 
 // Goes on from whatever the game is waiting at.
 fn App.proceed(edit self, width: Size, height: Size) {
   @mode = :playing
-  current = @game else return @enter(1, width, height, bat.starting_energy)
+  current = @game else return @start_run(width, height)
   match current.stage {
     :roosting | :flying => {}
     :escaped => {
       @moths_in_earlier_caves += current.moths_eaten
       @enter(@depth + 1, width, height, current.bat.energy)
     }
-    :starved | :caught => {
-      if @kept_seed is some(seed) { self = App.new(seed) }
-      @moths_in_earlier_caves = 0
-      @enter(1, width, height, bat.starting_energy)
-    }
+    :starved | :caught => @start_run(width, height)
   }
+}
+
+fn App.start_run(edit self, width: Size, height: Size) {
+  proved require @mode is :playing
+
+  if @seed is :given(number) { @generators = Generators.new(number) }
+  @moths_in_earlier_caves = 0
+  @enter(1, width, height, bat.starting_energy)
 }
 
 fn App.enter(edit self, depth: Depth, width: Size, height: Size, energy: Energy) {
   proved require @mode is :playing
 
   @depth = depth
-  @game = Game.new(Level.new(width, height, depth, edit @cave_rng), energy)
+  @game = Game.new(Level.new(width, height, depth, edit @generators.caves), energy)
 }
 
 fn App.toggle_pause(edit self) {
-  @mode = if @is_running() { :paused } else { :playing }
+  @mode = if @is_time_passing() { :paused } else { :playing }
 }
 
 fn App.steer(edit self, way: Direction) {
@@ -170,7 +180,9 @@ pub fn App.tick(edit self) {
     == ((old self).is_run_under_way() and @game?.stage is not some(:starved | :caught))
 
   // Waiting costs no energy, whether at the exit, at the start of a cave or in a pause.
-  claim if not (old self).is_running() { not @is_running() and @energy() == (old self).energy() }
+  claim if not (old self).is_time_passing() {
+    not @is_time_passing() and @energy() == (old self).energy()
+  }
 
-  if @mode is :playing and edit @game is some(current) { current.tick(edit @moth_rng) }
+  if @mode is :playing and edit @game is some(current) { current.tick(edit @generators.moths) }
 }

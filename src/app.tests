@@ -6,14 +6,14 @@ import ./geometry { Point }
 
 // An app that's waiting at the start of a seed's cave 1, on an 80 by 24 terminal.
 pub fn started(seed: u64) -> App {
-  var app = App.new(seed)
+  var app = App.new(:given(seed))
   app.proceed(80, 46)
   app
 }
 
 // An app that's waiting at the start of this game.
 pub fn app_with(current: Game, depth: Depth = 2, moths_eaten: Size = 0) -> App {
-  App { ..App.new(3), game: current, depth, moths_in_earlier_caves: moths_eaten }
+  App { ..App.new(:given(3)), game: current, depth, moths_in_earlier_caves: moths_eaten }
 }
 
 // Puts the bat at the exit with this much energy, as if it had flown there.
@@ -50,7 +50,7 @@ test "a cave can't be skipped" {
   app.call(:click)
   exit = app.current().exit
   app.proceed(80, 46)
-  expect app.depth == 1 and app.current().exit == exit and app.is_running()
+  expect app.depth == 1 and app.current().exit == exit and app.is_time_passing()
 }
 
 test "nothing happens during a pause" {
@@ -63,7 +63,7 @@ test "nothing happens during a pause" {
   app.tick()
   expect app.current().bat == before and app.current().rings.size == 1
   app.toggle_pause()
-  expect app.is_running()
+  expect app.is_time_passing()
 }
 
 // The column and row, counted from 1, at which an 80 by 24 terminal shows a cell.
@@ -123,7 +123,7 @@ test "a fled moth's glimmer stays until it fades, and sheltered moths neither sh
 
   var ticks_shown = 0
   app.call(:cry)
-  while app.is_running() {
+  while app.is_time_passing() {
     app.tick()
     shown = app.moth_glimmers()
     if shown.has(exposed.at) { ticks_shown += 1 }
@@ -188,7 +188,7 @@ test "a moth that's eaten on the tick of the escape carries over" {
   app.game = game_in_room(bat: exit.offset(-2, -2), energy: 6 * 30 + 4, moths: [exit])
   app.steer(:right)
   for _ in 0..3 { app.tick() }
-  expect app.is_running() and app.moths_eaten() == 0
+  expect app.is_time_passing() and app.moths_eaten() == 0
   app.tick()
   expect app.current().stage is :escaped and app.moths_eaten() == 1
   app.proceed(80, 46)
@@ -255,7 +255,7 @@ test "in every run, however the others went, each cave is the one that the seed 
   seed: u64,
   visits: List<Visit>,
 ) {
-  var rng = random.stream(seed, 0), levels = List<Level>(), app = App.new(seed)
+  var rng = random.stream(seed, 0), levels = List<Level>(), app = App.new(:given(seed))
   _ = app.obey(:proceed, 48, 40)
   for visit in visits.first_items(8) {
     if app.depth > levels.size { levels.push(Level.new(48, 40, app.depth, edit rng)) }

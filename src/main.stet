@@ -47,8 +47,11 @@ fn run_on_screen(edit app: App) -> ui.Ending {
 
 fn main() -> u8 {
   options = cli.read<Options>("bat") catch e { return cli.report(e) }
-  var app =
-    App.new(options.seed else Random.bytes(8).load_le64(0), keeps_seed: options.seed is not none)
+  var app = App.new(match options.seed {
+    some(number) => :given(number)
+    none => :random(Random.bytes(8).load_le64(0))
+  })
+
   ending = run_on_screen(edit app) catch e {
     return io.report(1, "bat: can't use the terminal: {e}")
   }

@@ -11,11 +11,11 @@ pub const question = "Quit? Press Y to quit, or P to go on."
 pub const escape_notice = "You found the way on! Press Enter for cave 2."
 pub const cave_2_notice = "Cave 2. Owls hunt by your clicks. Press Space to daze them."
 
-pub data Player { app: App = App.new(3), session: ui.Session = ui.Session.new((80, 24)) }
+pub data Player { app: App = App.new(:given(3)), session: ui.Session = ui.Session.new((80, 24)) }
 
 pub fn Player.frame(edit self) -> Frame {
   @session.render((edit provider) => with ui.View = edit provider {
-    view.show(edit @app, :true_color)
+    view.show(edit @app, :true_color, is_screen_stuck: false)
   })
 }
 
@@ -53,7 +53,7 @@ pub fn Player.escape(edit self) {
 
 pub fn Player.starve(edit self) {
   @press("c")
-  while @app.is_running() { @app.tick() }
+  while @app.is_time_passing() { @app.tick() }
   expect @sees("Too hungry")
 }
 

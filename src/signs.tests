@@ -72,7 +72,7 @@ test "at 40 by 24, the title has every word that it does at 80 by 24" {
 }
 
 test "from 40 columns up, the title has all its words, and a short screen loses only its top" {
-  title = App.new(3)
+  title = App.new(:given(3))
   bat = words_of(emblem.map(line => Text(line)))
   whole = words_of(rows_of(title, 80, 23))[bat.size..]
   for columns in 40..=80 {
@@ -156,7 +156,7 @@ fn starving_notice(depth: Int) -> Text {
 }
 
 test "a starving bat is told to click, until its first move or call, and Space still cries" {
-  var player = Player { app: App.new(11) }
+  var player = Player { app: App.new(:given(11)) }
   player.press("\r")
   leave_with(edit player.app, 30)
   player.press("\r")

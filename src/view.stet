@@ -22,7 +22,7 @@ table command_for(key: Key) -> Command? {
 }
 
 // This runs again after every key or timer, so the state only changes inside a handler.
-pub fn show(edit app: App, palette: ColorSupport, is_screen_stuck: Bool = false) {
+pub fn show(edit app: App, palette: ColorSupport, is_screen_stuck: Bool) {
   ui.with_size((columns, rows) => {
     ui.intercept_keys(event => {
       // Of the keys that term_ui acts on, such as Ctrl-Z, only Ctrl-C gets past the question.
@@ -42,7 +42,9 @@ pub fn show(edit app: App, palette: ColorSupport, is_screen_stuck: Bool = false)
   ui.canvas(height: :fixed(1), (edit frame) => signs.draw_status(edit frame, app))
 
   // The bat doesn't fly on unseen.
-  if app.is_running() and ui.every("tick", 1s / game.ticks_per_second) and not is_screen_stuck {
+  if app.is_time_passing()
+      and ui.every("tick", 1s / game.ticks_per_second)
+      and not is_screen_stuck {
     app.tick()
   }
 }

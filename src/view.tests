@@ -128,7 +128,7 @@ test "after starting over with a seed, the same keys scatter the moths to the sa
   var player = Player {}, screens = List<Text>()
   for _ in 0..2 {
     player.press("\r ")
-    while player.app.is_running() { player.app.tick() }
+    while player.app.is_time_passing() { player.app.tick() }
     screens.push(player.frame().text())
   }
 
@@ -158,7 +158,7 @@ test "a bat lasts just as long as the energy that it carried over, and then star
   // Steering one way and then back makes the bat hover.
   player.press("da")
   player.wait(ticks - 1)
-  expect player.app.is_running()
+  expect player.app.is_time_passing()
   player.wait(1)
   expect player.sees("Too hungry")
   player.press("\r")
@@ -350,7 +350,7 @@ test "Ctrl-Z can suspend the program, but not while the question shows" {
   if is_asking { player.press("q") }
   player.session.send_keys("\x1a")
   _ = player.session.render((edit provider) => with ui.View = edit provider {
-    show(edit player.app, :true_color)
+    show(edit player.app, :true_color, is_screen_stuck: false)
     if ui.is_pressed(:char('z'), mods: :ctrl) { was_passed_on = true }
   })
 
@@ -363,7 +363,7 @@ test "P or Enter only takes the question away" {
   before = player.game()
   player.press("q{each("p", "P", "\r")}")
   expect not player.sees("Quit?") and not player.sees("Paused") and player.game() == before
-  expect player.app.is_running() == (scene is not :escaped | :waiting_in_cave_2)
+  expect player.app.is_time_passing() == (scene is not :escaped | :waiting_in_cave_2)
 }
 
 test "after an escape, one Enter answers the question, and the next begins cave 2" {
@@ -389,7 +389,7 @@ test "Y does nothing without the question, and going on ends a pause too" {
   var player = player_at(:moved)
   before = player.game()
   player.press("y")
-  expect player.app.is_running() and player.game() == before
+  expect player.app.is_time_passing() and player.game() == before
   player.press("py")
   expect player.sees("Paused") and not player.session.has_quit()
   player.press("q")
