@@ -7,10 +7,12 @@ import ./bat {
 import ./cave { Cave }
 import ./echo { Glimmers, are_possible, has_aged, is_touching, is_true_now, without_moth }
 import ./geometry { Direction, Point, is_within_a_step }
-import ./level { Level, is_enough }
+import ./level { Level }
 import ./moth { Moth }
 import ./owl { Owl, are_idle, can_strike, have_stayed_put, have_struck, is_clear_of_rock }
+import ./plans { is_enough }
 import ./sound { Call, Ring, has_no_click, have_spread }
+import ./top_up
 
 // The bat roosts until the player's first move or call, and doesn't get hungry there. It's caught
 // if an owl's strike leaves it no energy.
@@ -68,7 +70,7 @@ pub fn Game.new(level: Level, energy: Energy) -> Game {
   Game {
     cave: level.plan.cave,
     exit: level.plan.exit,
-    bat: Bat.new(level.plan.start, max(energy, level.least_energy())),
+    bat: Bat.new(level.plan.start, max(energy, top_up.least_energy(level))),
     moths: level.plan.moths.map(at => Moth.new(at)),
     owls: level.owls.map(at => Owl.new(at)),
   }

@@ -1,14 +1,12 @@
 // A cave that's ready to play: with a start, an exit, moths, owls, and a route that shows it can be
 // done.
 import random { Rng }
-import ./bat { Energy, is_under_wing }
+import ./bat
 import ./cave { Cave, has_air_around }
 import ./digging { Depth }
 import ./geometry { Direction, Point, cells_between }
-import ./routes { is_route }
-
-// The route has to work for a bat that dawdles, and uses twice the energy that it needs to.
-const energy_per_step = 2 * bat.ticks_per_cell
+import ./plans { Plan, can_be_finished, energy_per_step, is_winnable }
+import ./routes
 
 // Moths are spaced along the way so that one pays for the flight to the next, detour and all.
 const longest_detour = 4
@@ -31,9 +29,6 @@ const guard_range = 6
 // A cave that can't be finished is thrown away, and another is dug, up to this many in all.
 const max_drafts = 10
 
-// `route` lists each cell of one flight from the start to the exit. The player never sees it.
-pub data Plan { cave: Cave, start: Point, exit: Point, moths: List<Point>, route: List<Point> }
-
 pub type Level { pub readonly plan: Plan, pub readonly owls: List<Point> = [] }
   claim is_winnable(@plan)
   claim every at in @owls { is_fair_perch(@plan, at) }
@@ -42,31 +37,6 @@ pub type Level { pub readonly plan: Plan, pub readonly owls: List<Point> = [] }
 pub fn Level.new(width: Size, height: Size, depth: Depth, edit rng: Rng) -> Level {
   level = first_sound_draft(() => draft(width, height, depth, edit rng))
   Level { ..level, owls: perch_owls(level.plan, min(depth / 2, max_owls), rng) }
-}
-
-// The least energy with which a silent bat can fly the route at half speed.
-pub fn Level.least_energy(self) -> Energy {
-  claim every energy: Energy { is_enough(@plan, energy) == (energy >= result) }
-
-  // A full stomach can waste a meal, but never one that the bat needs, since the level is winnable.
-  var uneaten = copy @plan.moths, least = 0
-  for step in 1..@plan.route.size {
-    invariant uneaten == moths_left(@plan, step - 1)
-    invariant every energy: Energy { lasts(@plan, energy, step - 1) == (energy >= least) }
-
-    prove every energy: Energy {
-      (energy_left(@plan, energy, step - 1) > energy_per_step)
-        == (energy + net_gain(@plan, step - 1) > energy_per_step)
-    } by {
-      fullness_starves_no_bat(@plan, energy, step - 1)
-    }
-
-    meals = @plan.moths.size - uneaten.size
-    least = max(least, step * energy_per_step - meals * bat.moth_energy + 1)
-    uneaten.retain(moth => not bat.can_catch_from(@plan.route[step], @plan.cave, moth))
-  }
-
-  least
 }
 
 fn perch_owls(plan: Plan, count: Size, cave_rng: Rng) -> List<Point> {
@@ -174,87 +144,4 @@ fn take_detour(edit route: List<Point>, cave: Cave, from: Point, edit rng: Rng) 
   }
 
   turn
-}
-
-// Whether the route leads from the start to the exit, a step at a time and never brushing rock, and
-// passes near enough moths to keep the bat alive. It takes nothing about the digging on trust.
-pub fn can_be_finished(plan: Plan) -> Bool {
-  claim result == is_winnable(plan)
-
-  if plan.start == plan.exit { return false }
-  if plan.route.first() != some(plan.start) or plan.route.last() != some(plan.exit) { return false }
-  if not plan.route.all(at => plan.cave.is_roomy(at)) { return false }
-  if not plan.moths.all(at => plan.cave.is_roomy(at)) { return false }
-  if plan.moths.any(moth => bat.can_catch_from(plan.start, plan.cave, moth)) { return false }
-
-  // A bat can't save a moth for later. It eats each one as soon as it's in reach, hungry or not.
-  var uneaten = copy plan.moths, energy = bat.starting_energy
-  for step in 1..plan.route.size {
-    invariant uneaten == moths_left(plan, step - 1)
-    invariant energy == energy_left(plan, bat.starting_energy, step - 1)
-    invariant lasts(plan, bat.starting_energy, step - 1)
-    invariant every i in 1..step {
-      any way in Direction.all { plan.route[i] == plan.route[i - 1].step(way) }
-    }
-
-    at = plan.route[step]
-    energy -= energy_per_step
-    if energy <= 0 { return false }
-    if not Direction.all.any(way => at == plan.route[step - 1].step(way)) { return false }
-    count_before = uneaten.size
-    uneaten.retain(moth => not bat.can_catch_from(at, plan.cave, moth))
-    energy = min(energy + (count_before - uneaten.size) * bat.moth_energy, bat.full_energy)
-  }
-
-  true
-}
-
-// The route leads to the exit with room to fly, and the energy that a run starts with is enough for
-// it. Every moth is where a bat has room too, and none is in reach before the flight begins.
-pub spec fn is_winnable(plan: Plan) -> Bool {
-  has_air_around(plan.cave, plan.start)
-    and plan.start != plan.exit
-    and is_route(plan.cave, plan.start, plan.route)
-    and plan.route[plan.route.size - 1] == plan.exit
-    and (every moth in plan.moths { has_air_around(plan.cave, moth) })
-    and (every moth in plan.moths { not is_under_wing(plan.start, plan.cave, moth) })
-    and is_enough(plan, bat.starting_energy)
-}
-
-// A silent bat that begins with this energy can fly the whole route at half speed.
-pub spec fn is_enough(plan: Plan, energy: Int) -> Bool { lasts(plan, energy, plan.route.size - 1) }
-
-// It has more than enough for each of this many steps.
-spec fn lasts(plan: Plan, energy: Int, steps: Int) -> Bool {
-  every done in 0..steps { energy_left(plan, energy, done) > energy_per_step }
-}
-
-// The moths that a silent bat hasn't caught, after this many steps of the route.
-pub spec fn moths_left(plan: Plan, steps: Int) -> [Point] {
-  if steps <= 0 or steps >= plan.route.size { return plan.moths }
-  moths_left(plan, steps - 1).filter(moth => not is_under_wing(plan.route[steps], plan.cave, moth))
-}
-
-// Its energy by then, if it began with `energy`, and has flown at half speed.
-pub spec fn energy_left(plan: Plan, energy: Int, steps: Int) -> Int {
-  if steps <= 0 { return energy }
-  meals = moths_left(plan, steps - 1).size - moths_left(plan, steps).size
-  unfed = energy_left(plan, energy, steps - 1) - energy_per_step
-  min(unfed + meals * bat.moth_energy, bat.full_energy)
-}
-
-// What it would have gained or lost by then, if it could hold any amount.
-spec fn net_gain(plan: Plan, steps: Int) -> Int {
-  (plan.moths.size - moths_left(plan, steps).size) * bat.moth_energy - steps * energy_per_step
-}
-
-// A bat has either wasted no food, or has been full, and so is as well off as the bat that the
-// level was checked for.
-proof fn fullness_starves_no_bat(plan: Plan, energy: Int, steps: Int) {
-  require steps >= 0
-  claim energy_left(plan, energy, steps) <= energy + net_gain(plan, steps)
-  claim energy_left(plan, energy, steps)
-    >= min(energy + net_gain(plan, steps), energy_left(plan, bat.starting_energy, steps))
-
-  if steps > 0 { fullness_starves_no_bat(plan, energy, steps - 1) }
 }

@@ -5,8 +5,9 @@ import ./bat { Energy, energy_after_meals, is_under_wing, ticks_per_cell }
 import ./cave { Cave }
 import ./game { Game, is_unheard }
 import ./geometry { Direction, Point }
-import ./level { Level, energy_left, moths_left }
+import ./level { Level }
 import ./moth { Moth }
+import ./plans { energy_left, moths_left }
 
 // How many ticks the pilot hovers for after each step. The most makes for half speed.
 pub type Pause = Int where 0 <= it <= ticks_per_cell
