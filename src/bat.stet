@@ -12,7 +12,8 @@ pub const moth_energy = 270
 const crash_energy = 120
 const strike_energy = 240
 
-const daze_ticks = 12
+// After a crash or a strike, the bat flashes red. That changes nothing but its look.
+const hurt_flash_ticks = 12
 
 pub type Energy = Int where 0 <= it <= full_energy
 
@@ -29,7 +30,7 @@ pub type Bat {
   pub readonly energy: Energy,
   // It hovers when this is none.
   pub readonly heading: Direction? = none,
-  pub readonly ticks_dazed: Size = 0,
+  pub readonly flash_ticks_left: Size = 0,
   pub readonly ticks_in_cell: Size = 0,
   // Whether it has moved since it last hit rock. If not, a bump is harmless, or else a key that's
   // held against a wall would starve it in a moment.
@@ -58,7 +59,7 @@ pub fn Bat.fly(edit self, cave: Cave) {
   claim @energy == energy_after_tick(old self, cave)
 
   @tire(1)
-  count_down(edit @ticks_dazed)
+  count_down(edit @flash_ticks_left)
   count_down(edit @ticks_until_click)
   count_down(edit @ticks_until_cry)
 
@@ -112,7 +113,7 @@ fn count_down(edit ticks: Size) {
 
 fn Bat.crash(edit self) {
   if @has_momentum { @tire(crash_energy) }
-  @ticks_dazed = daze_ticks
+  @flash_ticks_left = hurt_flash_ticks
   @heading = none
   @has_momentum = false
 }
@@ -120,7 +121,7 @@ fn Bat.crash(edit self) {
 // An owl's strike hurts, but doesn't stop the bat as a crash does.
 pub fn Bat.take_strike(edit self) {
   @tire(strike_energy)
-  @ticks_dazed = daze_ticks
+  @flash_ticks_left = hurt_flash_ticks
 }
 
 fn Bat.tire(edit self, cost: Size) { @energy = max(@energy - cost, 0) }
@@ -147,13 +148,13 @@ pub spec fn can_call(bat: Bat, call: Call) -> Bool {
 }
 
 // A moth is in reach if it's under the bat's wings, with no rock between them.
-pub fn can_catch_from(bat: Point, cave: Cave, moth: Point) -> Bool {
+pub fn can_eat_from(bat: Point, cave: Cave, moth: Point) -> Bool {
   claim result == is_under_wing(bat, cave, moth)
 
   moth.squared_distance(bat) <= 5 and cave.has_clear_line(bat, moth)
 }
 
-pub fn Bat.can_catch(self, cave: Cave, moth: Point) -> Bool { can_catch_from(@at, cave, moth) }
+pub fn Bat.can_eat(self, cave: Cave, moth: Point) -> Bool { can_eat_from(@at, cave, moth) }
 
 pub spec fn is_under_wing(bat: Point, cave: Cave, moth: Point) -> Bool {
   (dx, dy) = (moth.x - bat.x, moth.y - bat.y)

@@ -32,7 +32,7 @@ test "a crash stops it and hurts, but only once however long the key is held" {
     bat.fly_for(1)
   }
 
-  expect bat.at == Point { x: 5, y: 1 } and bat.heading is none and bat.ticks_dazed > 0
+  expect bat.at == Point { x: 5, y: 1 } and bat.heading is none and bat.flash_ticks_left > 0
   expect bat.energy == 500 - 100 - 120
 }
 
@@ -52,9 +52,9 @@ test "a starving bat can click, but can't cry itself to death" {
 
 test "it catches what's near, but not through rock" {
   bat = Bat.new(middle, 500)
-  expect bat.can_catch(room(11, 11), middle.offset(2, 1))
-  expect not bat.can_catch(room(11, 11), middle.offset(2, 2))
-  expect not bat.can_catch(room(11, 11, [middle.offset(1, 0)]), middle.offset(2, 0))
+  expect bat.can_eat(room(11, 11), middle.offset(2, 1))
+  expect not bat.can_eat(room(11, 11), middle.offset(2, 2))
+  expect not bat.can_eat(room(11, 11, [middle.offset(1, 0)]), middle.offset(2, 0))
 }
 
 test "a moth feeds it until it's full" {

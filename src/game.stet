@@ -209,18 +209,15 @@ fn Game.feed(edit self) {
     (old @crumbs).has(crumbs) or is_eaten_at(crumbs.at, @bat.at, @cave, old @moths)
   }
 
-  caught = @moths.filter(moth => @bat.can_catch(@cave, moth.at))
-  prove caught.size == @moths.count(moth => is_under_wing(@bat.at, @cave, moth.at))
-  prove @moths.size
-    == caught.size + @moths.count(moth => not is_under_wing(@bat.at, @cave, moth.at))
-  for done, moth in caught {
+  eaten = @moths.filter(moth => @bat.can_eat(@cave, moth.at))
+  prove eaten.size == @moths.count(moth => is_under_wing(@bat.at, @cave, moth.at))
+  prove @moths.size == eaten.size + @moths.count(moth => not is_under_wing(@bat.at, @cave, moth.at))
+  for done, moth in eaten {
     invariant @moths_eaten == old @moths_eaten + done
     invariant @bat.energy == energy_after_meals(old @bat.energy, done)
     invariant every at: Point {
       @glimmers.echoes.get(at)
-        == without_moth((old @glimmers).echoes.get(at), any eaten in caught[..done] {
-          eaten.at == at
-        })
+        == without_moth((old @glimmers).echoes.get(at), any meal in eaten[..done] { meal.at == at })
     }
 
     @bat.eat()
@@ -229,7 +226,7 @@ fn Game.feed(edit self) {
     @crumbs.push(Crumbs { at: moth.at })
   }
 
-  @moths.retain(moth => not @bat.can_catch(@cave, moth.at))
+  @moths.retain(moth => not @bat.can_eat(@cave, moth.at))
   prove @moths.size == (old @moths).count(moth => not is_under_wing(@bat.at, @cave, moth.at))
 }
 

@@ -106,7 +106,7 @@ test "a starving bat that flies a level's route at half speed gets out" (depth: 
   for step in 1..route.size {
     if app.game?.stage == some(:escaped) { break }
     fly(edit app, route[step - 1..=step], pause: 4)
-    expect app.game is some(game) and game.bat.at == route[step] and game.bat.ticks_dazed == 0
+    expect app.game is some(game) and game.bat.at == route[step] and game.bat.flash_ticks_left == 0
   }
 
   expect app.game?.stage == some(:escaped)
@@ -317,9 +317,9 @@ test "a click brings an owl, which strikes once from 3 cells away, 1.6 seconds l
   var game = game_in_room(owls: [from_bat(10, 0)])
   game.call(:click)
   run(edit game, 47)
-  expect game.bat.energy == 600 - 47 and game.bat.ticks_dazed == 0
+  expect game.bat.energy == 600 - 47 and game.bat.flash_ticks_left == 0
   run(edit game, 1)
-  expect game.bat.energy == 600 - 48 - 240 and game.bat.ticks_dazed > 0
+  expect game.bat.energy == 600 - 48 - 240 and game.bat.flash_ticks_left > 0
   run(edit game, 180)
   expect game.bat.energy == 600 - 228 - 240 and game.owls == [Owl.new(game.bat.at.offset(3, 0))]
 }
@@ -363,7 +363,7 @@ test "an owl that a click doesn't reach sleeps on, even as the bat flies through
 test "clicking five times a second doesn't hold an owl off" {
   (dx, dy) = each((10, 0), (-8, 6), (7, -7), (0, 10), (-12, 0), (9, 7))
   var game = game_in_room(owls: [from_bat(dx, dy)])
-  while game.bat.ticks_dazed == 0 {
+  while game.bat.flash_ticks_left == 0 {
     expect game.ticks < 90
     game.call(:click)
     run(edit game, 1)
@@ -375,7 +375,7 @@ test "clicking five times a second doesn't hold an owl off" {
 test "an owl catches up with a bat that keeps clicking as it flies away" {
   var game = game_in_room(owls: [from_bat(-2, 0)])
   game.steer(:right)
-  while game.bat.ticks_dazed == 0 {
+  while game.bat.flash_ticks_left == 0 {
     expect game.ticks < 120
     game.call(:click)
     run(edit game, 1)

@@ -16,13 +16,13 @@ pub type Level { pub readonly plan: Plan, pub readonly owls: List<Point> = [] }
 
 // Makes a level of this size in cells, or of the smallest size if that's larger.
 pub fn Level.new(width: Size, height: Size, depth: Depth, edit rng: Rng) -> Level {
-  level = first_sound_draft(() => draft(width, height, depth, edit rng))
+  level = first_winnable_draft(() => draft(width, height, depth, edit rng))
   Level { ..level, owls: perch_owls(level.plan, owls_due(depth), rng) }
 }
 
 // A bad draft mustn't panic. That would undo the key press, generator and all, so each later press
 // would dig the same cave again, and the player could never go on.
-fn first_sound_draft(next_draft: fn() -> Plan?) -> Level {
+fn first_winnable_draft(next_draft: fn() -> Plan?) -> Level {
   for _ in 0..max_drafts {
     if next_draft() is some(plan) and Level.of(plan) is some(level) { return level }
   }

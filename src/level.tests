@@ -7,12 +7,12 @@ pub fn level_of(plan: Plan) -> Level { Level.of(plan) else panic("it can't be fi
 
 test "a draft that has no exit or can't be finished is thrown away, and the next is played" {
   var drafts: List<Plan?> = [none, corridor(94, []), corridor(20, []), corridor(30, [])]
-  expect first_sound_draft(() => drafts.remove(0)).plan == corridor(20, [])
+  expect first_winnable_draft(() => drafts.remove(0)).plan == corridor(20, [])
   expect drafts.size == 1
 }
 
 test "if every draft is bad, the bat still gets a cave" {
-  plan = first_sound_draft(() => corridor(94, [])).plan
+  plan = first_winnable_draft(() => corridor(94, [])).plan
   expect plan == bare_hall() and can_be_finished(plan)
 }
 

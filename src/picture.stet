@@ -321,7 +321,7 @@ fn Picture.add_crumbs(edit self, game: Game, shading: Shading) {
 fn Picture.add_bat(edit self, game: Game, shading: Shading) {
   claim if shows_no_more(old self, game) { shows_no_more(self, game) }
 
-  is_hurt = game.bat.ticks_dazed > 0
+  is_hurt = game.bat.flash_ticks_left > 0
   lift = if game.stage is :flying { [-1, 0, 1, 0][game.ticks / 3 % 4] } else { -1 }
   for side in [-1, 1] {
     wing = game.bat.at.offset(side, lift)

@@ -152,14 +152,14 @@ fn is_trimming(game: Game, at: Point, light: Light) -> Bool {
     1 <= gap <= 3 and (at.y - crumbs.at.y).abs() == gap
   })
 
-  (is_wing and light == if game.bat.ticks_dazed > 0 { hurt_light } else { wing_light })
+  (is_wing and light == if game.bat.flash_ticks_left > 0 { hurt_light } else { wing_light })
     or (is_crumb and light.red > light.green > light.blue)
 }
 
 // Whether a cell that has half a character to itself is drawn as what the bat knows to be there.
 fn is_right_light(game: Game, at: Point, light: Light, shading: Shading) -> Bool {
   if at == game.bat.at {
-    light == if game.bat.ticks_dazed > 0 { hurt_light } else { bat_light }
+    light == if game.bat.flash_ticks_left > 0 { hurt_light } else { bat_light }
   } else if echo_light(game, at, :rock) is some(rock) {
     light == rock
   } else if echo_light(game, at, :exit) is some(exit) {

@@ -19,7 +19,7 @@ pub fn can_be_finished(plan: Plan) -> Bool {
   if plan.route.first() != some(plan.start) or plan.route.last() != some(plan.exit) { return false }
   if not plan.route.all(at => plan.cave.is_roomy(at)) { return false }
   if not plan.moths.all(at => plan.cave.is_roomy(at)) { return false }
-  if plan.moths.any(moth => bat.can_catch_from(plan.start, plan.cave, moth)) { return false }
+  if plan.moths.any(moth => bat.can_eat_from(plan.start, plan.cave, moth)) { return false }
 
   // A bat can't save a moth for later. It eats each one as soon as it's in reach, hungry or not.
   var uneaten = copy plan.moths, energy = bat.starting_energy
@@ -36,7 +36,7 @@ pub fn can_be_finished(plan: Plan) -> Bool {
     if energy <= 0 { return false }
     if not Direction.all.any(way => at == plan.route[step - 1].step(way)) { return false }
     count_before = uneaten.size
-    uneaten.retain(moth => not bat.can_catch_from(at, plan.cave, moth))
+    uneaten.retain(moth => not bat.can_eat_from(at, plan.cave, moth))
     energy = min(energy + (count_before - uneaten.size) * bat.moth_energy, bat.full_energy)
   }
 
@@ -63,7 +63,7 @@ pub spec fn lasts(plan: Plan, energy: Int, steps: Int) -> Bool {
   every done in 0..steps { energy_left(plan, energy, done) > energy_per_step }
 }
 
-// The moths that a silent bat hasn't caught, after this many steps of the route.
+// The moths that a silent bat hasn't eaten, after this many steps of the route.
 pub spec fn moths_left(plan: Plan, steps: Int) -> [Point] {
   if steps <= 0 or steps >= plan.route.size { return plan.moths }
   moths_left(plan, steps - 1).filter(moth => not is_under_wing(plan.route[steps], plan.cave, moth))

@@ -23,7 +23,7 @@ pub fn least_energy(level: Level) -> Energy {
 
     meals = plan.moths.size - uneaten.size
     least = max(least, step * energy_per_step - meals * bat.moth_energy + 1)
-    uneaten.retain(moth => not bat.can_catch_from(plan.route[step], plan.cave, moth))
+    uneaten.retain(moth => not bat.can_eat_from(plan.route[step], plan.cave, moth))
   }
 
   least
