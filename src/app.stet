@@ -6,6 +6,7 @@ import ./game { Game }
 import ./geometry { Direction }
 import ./level { Level }
 import ./sound { Call }
+import ./tempo { ticks_per_second }
 
 // What the player asks for by a key.
 pub type Command = steer(Direction) | call(Call) | proceed | pause | quit | confirm
@@ -108,7 +109,7 @@ pub fn App.obey(edit self, command: Command, width: Size, height: Size) -> Bool 
     match (old self).game?.stage {
       some(:escaped) => @depth == old @depth + 1
         and any level: Level { identical(@game, some(Game.new(level, (old self).energy()))) }
-      none | some(:starved | :caught) => @depth == 1 and @energy() == 25 * game.ticks_per_second
+      none | some(:starved | :caught) => @depth == 1 and @energy() == 25 * ticks_per_second
       some(:roosting | :flying) => identical(@game, old @game)
     }
   }

@@ -2,18 +2,19 @@
 import ./cave { Cave, is_unobstructed }
 import ./geometry { Direction, Point, is_within_a_step }
 import ./sound { Call }
+import ./tempo { ticks_in }
 
 pub const ticks_per_cell = 4
 
 // Energy is counted in ticks of flight.
-pub const full_energy = 1200
-pub const starting_energy = 750
-pub const moth_energy = 270
-const crash_energy = 120
-const strike_energy = 240
+pub const full_energy = ticks_in(40s)
+pub const starting_energy = ticks_in(25s)
+pub const moth_energy = ticks_in(9s)
+const crash_energy = ticks_in(4s)
+const strike_energy = ticks_in(8s)
 
 // After a crash or a strike, the bat flashes red. That changes nothing but its look.
-const hurt_flash_ticks = 12
+const hurt_flash_ticks = ticks_in(0.4s)
 
 pub type Energy = Int where 0 <= it <= full_energy
 
@@ -21,8 +22,8 @@ pub type Energy = Int where 0 <= it <= full_energy
 data Effort { energy: Size, breath: Size }
 
 table effort_of(call: Call) -> Effort {
-  :click => Effort { energy: 0, breath: 6 }
-  :cry   => Effort { energy: 30, breath: 18 }
+  :click => Effort { energy: 0, breath: ticks_in(0.2s) }
+  :cry   => Effort { energy: ticks_in(1s), breath: ticks_in(0.6s) }
 }
 
 pub type Bat {

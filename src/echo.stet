@@ -4,14 +4,15 @@ import ./geometry { Point }
 import ./moth { Moth }
 import ./owl { Owl }
 import ./sound { Ring, has_arrived, is_exposed_rock, is_in_band }
+import ./tempo { ticks_in }
 
 // An echo lasts for `lifetime` ticks. An idle owl is one that's asleep or dazed.
 pub table Thing | lifetime: Int {
-  rock          | 105
-  moth          | 90
-  exit          | 150
-  idle_owl      | 90
-  hunting_owl   | 90
+  rock          | ticks_in(3.5s)
+  moth          | ticks_in(3s)
+  exit          | ticks_in(5s)
+  idle_owl      | ticks_in(3s)
+  hunting_owl   | ticks_in(3s)
 }
 
 pub fn Thing.is_owl(self) -> Bool { self is :idle_owl | :hunting_owl }

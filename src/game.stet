@@ -12,14 +12,14 @@ import ./moth { Moth }
 import ./owl { Owl, are_idle, can_strike, have_stayed_put, have_struck, is_clear_of_rock }
 import ./plans { is_enough }
 import ./sound { Call, Ring, has_no_click, have_spread }
+import ./tempo { ticks_in }
 import ./top_up
 
 // The bat roosts until the player's first move or call, and doesn't get hungry there. It's caught
 // if an owl's strike leaves it no energy.
 pub type Stage = roosting | flying | escaped | starved | caught
 
-pub const ticks_per_second = 30
-const crumb_ticks = 12
+const crumb_ticks = ticks_in(0.4s)
 
 // What's left, for a moment, where a moth was eaten.
 pub data Crumbs { at: Point, age: Size = 0 }

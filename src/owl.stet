@@ -4,9 +4,10 @@ import ./bat { Bat, energy_after_strikes }
 import ./cave { Cave, is_unobstructed, line_meets, next_on_line }
 import ./geometry { Point, is_a_step_nearer, is_no_farther }
 import ./sound { Call, Ring, has_arrived, has_no_click, heeds_rings }
+import ./tempo { ticks_in }
 
-const wait_ticks = 24
-const daze_ticks = 120
+const wait_ticks = ticks_in(0.8s)
+const daze_ticks = ticks_in(4s)
 const ticks_per_cell = bat.ticks_per_cell / 2
 const strike_range = 3
 

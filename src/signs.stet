@@ -3,9 +3,10 @@ import extra/tui { Frame }
 import unicode/wrapping
 import ./app { App }
 import ./bat { Energy }
-import ./game { Game, ticks_per_second }
+import ./game { Game }
 import ./geometry { Point }
 import ./looks { Light, Mark, bat_light, exit_light, hurt_light, moth_light, wing_light }
+import ./tempo { ticks_per_second }
 
 const text_light = Light { red: 200, green: 200, blue: 200 }
 const hint_light = Light { red: 130, green: 130, blue: 130 }

@@ -3,9 +3,9 @@ import colors { ColorSupport }
 import extra/term_ui as ui
 import extra/tui { Key }
 import ./app { App, Command }
-import ./game
 import ./picture
 import ./signs
+import ./tempo { ticks_per_second }
 
 table command_for(key: Key) -> Command? {
   :up or :char('w' | 'W')      => :steer(:up)
@@ -42,9 +42,7 @@ pub fn show(edit app: App, palette: ColorSupport, is_screen_stuck: Bool) {
   ui.canvas(height: :fixed(1), (edit frame) => signs.draw_status(edit frame, app))
 
   // The bat doesn't fly on unseen.
-  if app.is_time_passing()
-      and ui.every("tick", 1s / game.ticks_per_second)
-      and not is_screen_stuck {
+  if app.is_time_passing() and ui.every("tick", 1s / ticks_per_second) and not is_screen_stuck {
     app.tick()
   }
 }
