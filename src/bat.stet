@@ -104,6 +104,8 @@ pub spec fn energy_after_meals(energy: Int, meals: Int) -> Int {
   min(energy + meals * moth_energy, full_energy)
 }
 
+// 240 ticks is 8 seconds. It's repeated on purpose, so that a slip in strike_energy fails the
+// proof.
 pub spec fn energy_after_strikes(energy: Int, strikes: Int) -> Int {
   max(energy - strikes * 240, 0)
 }
@@ -157,6 +159,7 @@ pub fn can_eat_from(bat: Point, cave: Cave, moth: Point) -> Bool {
 
 pub fn Bat.can_eat(self, cave: Cave, moth: Point) -> Bool { can_eat_from(@at, cave, moth) }
 
+// The reach is repeated on purpose, so that a slip in can_eat_from fails the proof.
 pub spec fn is_under_wing(bat: Point, cave: Cave, moth: Point) -> Bool {
   (dx, dy) = (moth.x - bat.x, moth.y - bat.y)
   dx * dx + dy * dy <= 5 and is_unobstructed(cave, bat, moth)

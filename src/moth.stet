@@ -111,6 +111,7 @@ spec fn has_carried_on(before: Moth, after: Moth, cave: Cave) -> Bool {
   }
 }
 
+// The 4 is repeated on purpose, so that a slip in getaway fails the proof.
 spec fn is_far(at: Point, spot: Point) -> Bool {
   (at.x - spot.x) * (at.x - spot.x) + (at.y - spot.y) * (at.y - spot.y) >= 4 * 4
 }

@@ -6,6 +6,8 @@ import ./geometry { Point, is_a_step_nearer, is_no_farther }
 import ./sound { Call, Ring, has_arrived, has_no_click, heeds_rings }
 import ./tempo { ticks_in }
 
+// The specs below repeat the wait (24 ticks), the daze (120) and the range on purpose, so that a
+// slip in one of these fails a proof.
 const wait_ticks = ticks_in(0.8s)
 const daze_ticks = ticks_in(4s)
 const ticks_per_cell = bat.ticks_per_cell / 2

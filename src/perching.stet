@@ -45,6 +45,7 @@ fn is_owl_perch(plan: Plan, at: Point) -> Bool {
     and plan.cave.is_roomy(at)
 }
 
+// The gaps are repeated on purpose, so that a slip in their constants fails the proof.
 pub spec fn is_fair_perch(plan: Plan, at: Point) -> Bool {
   has_air_around(plan.cave, at)
     and is_at_least(16, at, plan.start)
