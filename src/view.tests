@@ -97,6 +97,40 @@ test "no keys or resizing upset a cave" (actions: List<Action>) {
 
 // The cave on the screen.
 
+test "the first flight in README.md goes as it's shown there" {
+  var player = Player {}
+  player.press("\r")
+  expect player.sees("Cave 1. Press Space to cry out, and an arrow to fly.")
+  player.press(" ")
+  player.wait(45)
+  expect player.frame().text().lines().map(line => Text(line.trim_end())).join("\n") == """
+
+                      ▄▄▄▄▄▀▀
+
+
+
+
+                   ▄
+                   ▀ ж   ▀
+                         ▀
+                        ▀▄
+                         ▀▄
+                          ▀
+             ▄▄▄▄▀        ▀
+           ▄▀             ▀▄
+     ▄▀▀▀▀▀                 ▀▀▄
+    ▀                         ▀                     ▀
+    ▀                         ▀▀▀▀         ▄▄
+     ▀          ▄▄▄                        ▀▀
+      ▀▄
+        ▀▄
+         ▀               ▀▄▄▄▀▀▀
+         ▀               ▄▀             ▄       ж  ▄▄
+          ▀▄▄▄▄▄▄▄▄▄▄▄▄▄▀                  ▀▀  ▄▄▄▄▀
+     energy 23s ━━━━━━━─────  cave 1  ж 0  exit →  Space cry  C click  P pause
+    """
+}
+
 test "in mid-flight, the screen above the status line has the cave's picture and nothing else" {
   var player = Player {}
   player.press("\r")
