@@ -52,8 +52,8 @@
 - A crash stops it. Bumping the rock again before it has moved costs nothing.
 - It needs a moment's breath between two calls of one kind. It won't make a cry that would take the
   last of its energy.
-- On one tick, a meal comes first, and so counts toward a strike or the energy that carries over. A
-  cry beats a click or a strike, and reaching the exit beats a strike or starving.
+- On one tick, a moth feeds the bat before an owl strikes it or it escapes. A cry beats a click or a
+  strike, and reaching the exit beats a strike or starving.
 
 ### Moths and owls
 - A click frightens a moth within 4 cells. Moths don't notice a silent bat.
